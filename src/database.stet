@@ -1,0 +1,28 @@
+// The tables, and how accounts work.
+import server/db
+import server/idempotency_sql
+import server/members_sql
+import server/session_sql
+
+pub const accounts: members_sql.Accounts = members_sql.Accounts {}
+
+pub type Migrations {}
+
+// At startup the server runs any of these that it hasn't run before. To change a table, add a step
+// at the end, and never edit one that has run.
+pub Migrations is db.Schema {
+  steps = [
+    db.app_id("c2fdbcdd0f9d810c"),
+    members_sql.create_table,
+    session_sql.create_table,
+    idempotency_sql.create_table,
+    db.step(
+      "create_post",
+      """
+        create table post (
+          title text primary key,
+          member_id text not null unique references st_member on delete cascade)
+        """,
+    ),
+  ]
+}
