@@ -1,10 +1,15 @@
 // Who is calling, and which rows they may reach. A statement takes each table from one of these
 // functions, so a handler can't forget a rule.
 
+import error
 import sql { Row }
 import server/db { Tx }
+import server/http { SignedIn, Staff }
 import server/members { NewMember }
 import server/tables
+import server/verbs
+import ./database { accounts }
+import ./day { Day }
 
 // ## Posts
 // One account holds each post, and only the server's settings can appoint it.
@@ -19,8 +24,42 @@ pub const post_role: Int = 1
 type Posts {}
 Posts is tables.Shared { name = "post" }
 
-// Whoever held the post before loses it.
+// Whoever held the post before loses their account.
 pub fn appoint(edit tx: Tx, member: NewMember, post: Post) {
-  tx.execute("delete from {Posts.rows()} where title = {post}")
+  if holder(edit tx, post) is some(id) {
+    members.remove_account(edit tx, id, members.allowed_by_app(), accounts)
+  }
+
   tx.execute("insert into {Posts.rows()} (title, member_id) values ({post}, {member.id})")
+}
+
+fn holder(edit tx: Tx, post: Post) -> Text? {
+  tx.one<Text>("select member_id from {Posts.rows()} where title = {post}")
+}
+
+// The production office, which keeps the days and the departments.
+pub check Office { staff: Staff<Text> }
+
+pub Office is verbs.Caller<Text> {
+  checks = ["office"]
+
+  fn admit(take by: Staff<Text>, _given: (), edit tx: Tx) -> Office {
+    if holder(edit tx, :office) != some(copy by.id) { fail error.forbidden() }
+    Office { staff: by }
+  }
+}
+
+// ## Days
+
+pub type Days {}
+
+Days is tables.Unowned {
+  name = "shoot_day"
+  Public = Day
+}
+
+pub fn days() -> sql.Rows<Day> { Days.readable() }
+
+pub fn editable_days(office: Office) -> sql.Writable<Days, sql.Everyone> {
+  Days.whole().for_staff(office.staff)
 }

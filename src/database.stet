@@ -24,5 +24,15 @@ pub Migrations is db.Schema {
           member_id text not null unique references st_member on delete cascade)
         """,
     ),
+    db.step(
+      "create_shoot_day",
+      """
+        create table shoot_day (
+          date date primary key,
+          general_call text not null check (general_call ~ '^[0-9][0-9]:[0-5][0-9]$'),
+          wrap text not null check (wrap ~ '^[0-9][0-9]:[0-5][0-9]$'),
+          utc_offset_minutes integer not null)
+        """,
+    ),
   ]
 }

@@ -1,0 +1,59 @@
+// The shooting days. Everyone may read them, and the office keeps them.
+import error
+import json { Json }
+import time { Date }
+import server/db { Page, Tx }
+import server/http { SignedIn }
+import server/owned
+import server/row
+import server/verbs { Verbs }
+import ./access { Office }
+import ./call_time { CallTime }
+import ./day { Day, UtcOffset }
+
+const max_days = 10_000
+
+pub fn add_routes(edit router: http.Router<Text>) {
+  router.read("GET /days", list_days)
+  router.change("PUT /days/:date", set_day, key: :ignored)
+  router.change("DELETE /days/:date", remove_day)
+}
+
+// Fails with 404 if nothing is shot on that date.
+pub fn find(edit tx: Tx, date: Date) -> Day {
+  error.found(tx.one<Day>("select * from {access.days()} where date = {date}"))
+}
+
+fn list_days(_: SignedIn<Text>, paging: owned.Wanted<200>) -> Page<Day> {
+  db.page<Day>(access.days(), "date", paging.page())
+}
+
+// A day has a wrap from the start, which is the planned one until the office puts the real one. So
+// the next day's calls always have one to go by.
+data DayTimes is Json { general_call: CallTime, wrap: CallTime, utc_offset_minutes: UtcOffset }
+
+fn set_day(office: Office, edit tx: Tx, date: Date, times: DayTimes) -> Day {
+  if times.wrap.minutes < times.general_call.minutes {
+    fail error.bad_request(
+      "the wrap is before the general call (write 01:30 on the next morning as 25:30)",
+      code: "wrap_before_call",
+    )
+  }
+
+  others = row.required(tx.one<Int>("select count(*) from {access.days()} where date <> {date}"))
+  if others >= max_days {
+    fail error.conflict("a shoot may have {max_days} days", code: "full")
+  }
+
+  row.required(tx.execute_one<Day>("""
+    insert into {access.editable_days(office)} (date, general_call, wrap, utc_offset_minutes)
+    values ({date}, {times.general_call}, {times.wrap}, {times.utc_offset_minutes})
+    on conflict (date) do update set general_call = excluded.general_call, wrap = excluded.wrap,
+      utc_offset_minutes = excluded.utc_offset_minutes
+    returning *
+    """))
+}
+
+fn remove_day(office: Office, edit tx: Tx, date: Date) {
+  tx.must_change("delete from {access.editable_days(office)} where date = {date}")
+}

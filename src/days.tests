@@ -1,0 +1,46 @@
+import server/scenarios { Reply, TestClient, anonymous }
+import ./main { with_server }
+import ./sign_in { signed_in }
+
+with scenarios
+
+pub fn put_day(
+  client: TestClient,
+  date: Str,
+  general_call: Str = "07:00",
+  wrap: Str = "19:00",
+  utc_offset: Int = 0,
+) -> Reply {
+  times = json.object().put("general_call", general_call).put("wrap", wrap)
+  client.put("/days/{date}", times.put("utc_offset_minutes", utc_offset).finish())
+}
+
+test "the office adds, changes and removes days, which are listed in order" {
+  with_server(() => {
+    office = signed_in("office")
+    expect put_day(office, "2027-03-02").status() == 200
+    expect put_day(office, "2027-03-01").status() == 200
+    expect put_day(office, "2027-03-01", "18:00", "29:45", -480).status() == 200
+
+    listed = office.get("/days")
+    expect listed.int_at("items.size") == 2
+    expect listed.json_at("items.0")
+      == `{"date":"2027-03-01","general_call":"18:00","wrap":"29:45","utc_offset_minutes":-480}`
+
+    expect office.delete("/days/2027-03-01").status() == 204
+    expect office.delete("/days/2027-03-01").status() == 404
+    expect office.get("/days").text_at("items.0.date") == "2027-03-02"
+    expect anonymous().get("/days").status() == 401
+  })
+}
+
+test "a day's times have to make sense" {
+  with_server(() => {
+    office = signed_in("office")
+    expect put_day(office, "2027-03-01", "18:00", "05:45").text_at("code") == "wrap_before_call"
+    expect put_day(office, "2027-03-01", "7:00").text_at("field") == "general_call"
+    expect put_day(office, "2027-03-01", utc_offset: 841).text_at("field") == "utc_offset_minutes"
+    expect put_day(office, "2027-02-30").status() == 404
+    expect office.get("/days").int_at("items.size") == 0
+  })
+}
