@@ -3,9 +3,11 @@
 
 import error
 import sql { Row }
+import server/auth
 import server/db { Tx }
 import server/http { SignedIn, Staff }
 import server/members { NewMember }
+import server/row_ids
 import server/tables
 import server/verbs
 import ./database { accounts }
@@ -63,3 +65,47 @@ pub fn days() -> sql.Rows<Day> { Days.readable() }
 pub fn editable_days(office: Office) -> sql.Writable<Days, sql.Everyone> {
   Days.whole().for_staff(office.staff)
 }
+
+// ## Departments
+// Each is a tenant, so the library adds its condition to every statement on its rows.
+
+pub type Crew {}
+pub Crew is auth.TenantKind { name = "department" }
+
+pub type Departments {}
+
+Departments is tables.OfTenant {
+  Tenant = Crew
+  name = "department"
+  tenant_column = "id"
+}
+
+pub Departments is row_ids.Table {
+  Key = Int
+  fn column() -> row_ids.Column { Departments.whole().ids_in("id") }
+}
+
+pub type Heads {}
+
+Heads is tables.OfTenant {
+  Tenant = Crew
+  name = "head"
+  tenant_column = "department_id"
+  may_cross = ["member_id"]
+}
+
+pub Heads is row_ids.Table {
+  fn column() -> row_ids.Column { Heads.whole().ids_in("member_id") }
+}
+
+pub fn departments(office: Office) -> sql.Writable<Departments, sql.Everyone> {
+  Departments.whole().for_staff(office.staff)
+}
+
+pub fn heads(office: Office) -> sql.Writable<Heads, sql.Everyone> {
+  tables.any_owner_references<Heads>()  // The office may make any account a department's head.
+  Heads.whole().for_staff(office.staff)
+}
+
+// It covers heads' accounts, and not the teacher's.
+pub fn Office.permission(self) -> members.Permission { members.as_staff(@staff) }

@@ -34,5 +34,16 @@ pub Migrations is db.Schema {
           utc_offset_minutes integer not null)
         """,
     ),
+    db.step(
+      "create_department",
+      """
+        create table department (id bigserial primary key, name text not null unique);
+        create table head (
+          member_id text primary key references st_member on delete cascade,
+          department_id bigint not null references department,
+          name text not null unique);
+        create index head_by_department on head (department_id)
+        """,
+    ),
   ]
 }

@@ -14,11 +14,13 @@ import server/session_sql
 import ./access
 import ./database
 import ./days
+import ./departments
 import ./sign_in
 
 fn add_routes(edit router: http.Router<Text>) {
   sign_in.add_routes(edit router)
   days.add_routes(edit router)
+  departments.add_routes(edit router)
   router.health("/healthz", () => true)
 }
 

@@ -31,3 +31,28 @@ test "a new name in the settings takes the post, and the last holder's account e
     expect put_day(signed_in("relief"), "2027-03-01").status() == 200
   })
 }
+
+test "a session outlasts a restart, and ends at a logout" {
+  with_server(() => {
+    office = signed_in("office")
+    kill()
+    start([])
+    expect office.get("/days").status() == 200
+    expect office.post("/logout", "").status() == 204
+    expect office.get("/days").status() == 401
+  })
+}
+
+test "a new password ends the old one, and its sessions" {
+  with_server(() => {
+    (here, elsewhere) = (signed_in("office"), signed_in("office"))
+    guess = `{"password":"just a guess","new_password":"quiet on the set"}`
+    expect here.post("/password", guess).status() == 403
+
+    changed = here.post("/password", guess.replace("just a guess", "office's password"))
+    expect as_user("office").with_login(changed).get("/days").status() == 200
+    expect elsewhere.get("/days").status() == 401
+    expect try_password("office", "office's password").status() == 401
+    expect try_password("office", "quiet on the set").status() == 200
+  })
+}

@@ -1,0 +1,4 @@
+// A name, a role or a location.
+pub type Label = Text
+  where not it.is_blank() and it.char_count() <= 200,
+    "must have 1 to 200 characters, and not be blank"
