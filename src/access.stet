@@ -3,10 +3,12 @@
 
 import error
 import sql { Row }
+import uuid { Uuid }
 import server/auth
 import server/db { Tx }
 import server/http { SignedIn, Staff }
 import server/members { NewMember }
+import server/owned
 import server/row_ids
 import server/tables
 import server/verbs
@@ -94,6 +96,8 @@ Heads is tables.OfTenant {
   may_cross = ["member_id"]
 }
 
+Heads is tables.Admits { member_column = "member_id" }
+
 pub Heads is row_ids.Table {
   fn column() -> row_ids.Column { Heads.whole().ids_in("member_id") }
 }
@@ -109,3 +113,34 @@ pub fn heads(office: Office) -> sql.Writable<Heads, sql.Everyone> {
 
 // It covers heads' accounts, and not the teacher's.
 pub fn Office.permission(self) -> members.Permission { members.as_staff(@staff) }
+
+// ## Crew calls
+
+// A department head. Their department comes from their account, and never from the request.
+pub check Head { crew: owned.TenantOf<Crew> }
+
+pub Head is verbs.Caller<Text> {
+  checks = ["head"]
+
+  fn admit(take by: SignedIn<Text>, _given: (), edit tx: Tx) -> Head {
+    department_id = tx.one<Int>("select department_id from {Heads.rows_naming(by.owner())}")
+      else fail error.forbidden()
+    (crew, _) = Heads.admit_in(edit tx, by.owner(), "{department_id}")
+    Head { crew }
+  }
+}
+
+pub type CrewCalls {}
+
+CrewCalls is tables.OfTenant {
+  Tenant = Crew
+  name = "crew_call"
+  tenant_column = "department_id"
+}
+
+pub CrewCalls is row_ids.Table {
+  Key = Uuid
+  fn column() -> row_ids.Column { CrewCalls.whole().ids_in("id") }
+}
+
+pub fn crew_calls(head: Head) -> sql.Writable<CrewCalls> { CrewCalls.writable(head.crew) }

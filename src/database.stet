@@ -1,5 +1,6 @@
 // The tables, and how accounts work.
 import server/db
+import server/db_rules
 import server/idempotency_sql
 import server/members_sql
 import server/session_sql
@@ -44,6 +45,32 @@ pub Migrations is db.Schema {
           name text not null unique);
         create index head_by_department on head (department_id)
         """,
+    ),
+    // A call keeps only its offset, so it follows the general call. Its id is random, since gaps in
+    // a sequence would count other departments' calls.
+    db.step(
+      "create_crew_call",
+      """
+        create table crew_call (
+          id uuid primary key default gen_random_uuid(),
+          department_id bigint not null references department,
+          date date not null references shoot_day on delete cascade,
+          name text not null,
+          role text not null,
+          location text not null,
+          offset_minutes integer not null);
+        create index crew_call_by_time on crew_call (date, department_id, offset_minutes, name, id)
+        """,
+    ),
+    db_rules.always(
+      "crew_call_can_be_written",
+      "crew_call",
+      """
+        offset_minutes + (
+          select left(general_call, 2)::int * 60 + right(general_call, 2)::int
+          from shoot_day where shoot_day.date = crew_call.date) between 0 and 5999
+        """,
+      message: "That would put a crew call before 00:00 or after 99:59.",
     ),
   ]
 }

@@ -1,8 +1,9 @@
 // A shooting day.
+import error
 import json { Json }
 import sql { Row }
 import time { Date }
-import ./call_time { CallTime }
+import ./call_time { CallTime, Offset }
 
 // From UTC-12 to UTC+14, which covers the world's clocks.
 pub type UtcOffset = Int where -12 * 60 <= it <= 14 * 60
@@ -14,4 +15,17 @@ pub data Day is Json, Row {
   general_call: CallTime,
   wrap: CallTime,
   utc_offset_minutes: UtcOffset,
+}
+
+// Returns the call that's `offset` minutes from the general call. Fails with 400 if HH:MM can't say
+// it.
+pub fn Day.call_at(self, offset: Offset) -> CallTime {
+  claim succeeds == (0 <= @general_call.minutes + offset < 100 * 60)
+  claim if succeeds { result.minutes == @general_call.minutes + offset }
+
+  error.check_field(
+    "offset_minutes",
+    @general_call.plus(offset),
+    "would put the call before 00:00 or after 99:59",
+  )
 }

@@ -54,6 +54,7 @@ fn set_day(office: Office, edit tx: Tx, date: Date, times: DayTimes) -> Day {
     """))
 }
 
+// Its calls go with it.
 fn remove_day(office: Office, edit tx: Tx, date: Date) {
   tx.must_change("delete from {access.editable_days(office)} where date = {date}")
 }

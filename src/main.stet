@@ -12,6 +12,7 @@ import server/members_sql
 import server/session
 import server/session_sql
 import ./access
+import ./crew_calls
 import ./database
 import ./days
 import ./departments
@@ -21,6 +22,7 @@ fn add_routes(edit router: http.Router<Text>) {
   sign_in.add_routes(edit router)
   days.add_routes(edit router)
   departments.add_routes(edit router)
+  crew_calls.add_routes(edit router)
   router.health("/healthz", () => true)
 }
 

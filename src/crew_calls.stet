@@ -1,0 +1,88 @@
+// A department head's calls for their own crew.
+import error
+import json { Json }
+import sql { Row }
+import time { Date }
+import server/db { Tx }
+import server/http { Created }
+import server/row
+import server/row_ids { Id }
+import server/verbs { Verbs }
+import ./access { CrewCalls, Head }
+import ./call_time { CallTime, Offset }
+import ./day { Day }
+import ./days
+import ./label { Label }
+
+// For one department on one day.
+const max_calls = 10_000
+
+pub fn add_routes(edit router: http.Router<Text>) {
+  router.change("POST /days/:date/calls", add_call)
+  router.query("GET /calls/:id", show_call)
+  router.change("PATCH /calls/:id", change_call)
+  router.change("DELETE /calls/:id", remove_call)
+}
+
+// What a head may set.
+data Details is Json, Row { name: Label, role: Label, location: Label, offset_minutes: Offset }
+
+data Call is Row { id: Id<CrewCalls>, date: Date, details: Details }
+
+data CallView is Json {
+  id: Id<CrewCalls>,
+  date: Date,
+  name: Text,
+  role: Text,
+  location: Text,
+  offset_minutes: Int,
+  call_time: CallTime,
+}
+
+fn Call.view(self, day: Day) -> CallView {
+  claim if succeeds { result.offset_minutes == @details.offset_minutes }
+  claim if succeeds {
+    result.call_time.minutes == day.general_call.minutes + result.offset_minutes
+  }
+
+  CallView {
+    id: @id,
+    date: @date,
+    name: @details.name,
+    role: @details.role,
+    location: @details.location,
+    offset_minutes: @details.offset_minutes,
+    call_time: day.call_at(@details.offset_minutes),
+  }
+}
+
+fn add_call(head: Head, edit tx: Tx, date: Date, new: Details) -> Created<CallView> {
+  (day, calls) = (days.find(edit tx, date), access.crew_calls(head))
+  if row.required(tx.one<Int>("select count(*) from {calls} where date = {date}")) >= max_calls {
+    fail error.conflict("a department may have {max_calls} calls on a day", code: "full")
+  }
+
+  call = row.required(tx.execute_one<Call>("""
+    insert into {calls} (date, name, role, location, offset_minutes)
+    values ({date}, {new.name}, {new.role}, {new.location}, {new.offset_minutes}) returning *
+    """))
+  Created(call.view(day))
+}
+
+// Here and below, another department's call gets 404, as if it didn't exist.
+fn show_call(head: Head, edit tx: Tx, id: Id<CrewCalls>) -> CallView {
+  call = error.found(tx.find<Call>(access.crew_calls(head), id))
+  call.view(days.find(edit tx, call.date))
+}
+
+fn change_call(head: Head, edit tx: Tx, id: Id<CrewCalls>, patch: http.Patch<Details>) -> CallView {
+  calls = access.crew_calls(head)
+  before = error.found(tx.find<Call>(calls, id))
+  after = Call { ..copy before, details: patch.applied_to(before.details) }
+  tx.save(calls, before, after)
+  after.view(days.find(edit tx, after.date))
+}
+
+fn remove_call(head: Head, edit tx: Tx, id: Id<CrewCalls>) {
+  tx.must_change("delete from {access.crew_calls(head)} where id = {id}")
+}

@@ -1,0 +1,111 @@
+import tasks
+import server/scenarios { Reply, TestClient }
+import server/test_db
+import ./days { put_day }
+import ./departments { new_head }
+import ./main { with_server }
+import ./sign_in { signed_in }
+
+with scenarios
+
+pub fn post_call(
+  head: TestClient,
+  name: Str,
+  offset: Int,
+  role: Str = "Grip",
+  location: Str = "Stage 1",
+  date: Str = "2027-03-01",
+) -> Reply {
+  details = json.object().put("name", name).put("role", role).put("location", location)
+  head.post("/days/{date}/calls", details.put("offset_minutes", offset).finish())
+}
+
+// Returns the office and a head, on a shoot whose general call on 2027-03-01 is 07:00.
+fn one_day() -> (TestClient, TestClient) {
+  office = signed_in("office")
+  expect put_day(office, "2027-03-01").status() == 200
+  (copy office, new_head(office, "gus"))
+}
+
+test "a call follows its offset and the general call, past midnight too" {
+  with_server(() => {
+    (office, gus) = one_day()
+    added = post_call(gus, "Ada", -45)
+    expect added.status() == 201 and added.text_at("call_time") == "06:15"
+
+    path = "/calls/{added.text_at("id")}"
+    expect gus.patch(path, `{"offset_minutes":150}`).text_at("call_time") == "09:30"
+    expect put_day(office, "2027-03-01", "23:00", "33:00").status() == 200
+    shown = gus.get(path)
+    expect shown.text_at("call_time") == "25:30" and shown.text_at("name") == "Ada"
+
+    expect gus.delete(path).status() == 204
+    expect gus.get(path).status() == 404
+  })
+}
+
+test "nobody else can read, change or remove a department's call" {
+  with_server(() => {
+    (office, gus) = one_day()
+    path = "/calls/{post_call(gus, "Ada", 0).text_at("id")}"
+    for (other, status) in [(new_head(office, "cam"), 404), (office, 403)] {
+      expect other.get(path).status() == status
+      expect other.patch(path, `{"offset_minutes":5}`).status() == status
+      expect other.delete(path).status() == status
+    }
+
+    expect gus.patch(path, `{"department_id":2}`).status() == 400
+    expect gus.get(path).text_at("call_time") == "07:00"
+  })
+}
+
+test "a call can't leave 00:00 to 99:59, by its offset or by the general call" {
+  with_server(() => {
+    (office, gus) = one_day()
+    expect post_call(gus, "Ada", -421).text_at("field") == "offset_minutes"
+    expect post_call(gus, "Ada", 5580).text_at("field") == "offset_minutes"
+    expect post_call(gus, "Bo", 5579).text_at("call_time") == "99:59"
+    path = "/calls/{post_call(gus, "Ada", -420).text_at("id")}"
+    expect gus.patch(path, `{"offset_minutes":-421}`).status() == 400
+    expect put_day(office, "2027-03-01", "06:59").status() == 409
+    expect put_day(office, "2027-03-01", "07:01").status() == 409
+    expect gus.get(path).text_at("call_time") == "00:00"
+  })
+}
+
+test "a call needs a day, and goes when its day does" {
+  with_server(() => {
+    (office, gus) = one_day()
+    expect post_call(gus, "Ada", 0, date: "2027-03-02").status() == 404
+    path = "/calls/{post_call(gus, "Ada", 0).text_at("id")}"
+    expect office.delete("/days/2027-03-01").status() == 204
+    expect gus.get(path).status() == 404
+  })
+}
+
+test "when a head and the office each move a call at once, it still can't pass 00:00" {
+  with_server(() => {
+    (office, gus) = one_day()
+    path = "/calls/{post_call(gus, "Ada", 0).text_at("id")}"
+    statuses = simulate(only: [], () => tasks.map_index(2, i => {
+      if i == 0 {
+        gus.patch(path, `{"offset_minutes":-300}`).status()
+      } else {
+        put_day(office, "2027-03-01", "04:00").status()
+      }
+    }))
+
+    call_time = gus.get(path).text_at("call_time")
+    expect (statuses == [200, 409] and call_time == "02:00")
+      or (statuses == [400, 200] and call_time == "04:00")
+  })
+}
+
+test "a retry doesn't add a call twice, even if a reply is lost" {
+  with_server(() => {
+    gus = one_day().1.with_header("idempotency-key", "k")
+    _ = simulate(only: [:lost_reply], () => post_call(gus, "Ada", 0))
+    expect post_call(gus, "Ada", 0).status() == 201
+    expect test_db.rows("select id from crew_call").size == 1
+  })
+}
