@@ -1,10 +1,13 @@
 // A department head's calls for their own crew.
 import error
+import filters { Filter }
 import json { Json }
 import sql { Row }
 import time { Date }
 import server/db { Tx }
+import server/db_query
 import server/http { Created }
+import server/owned
 import server/row
 import server/row_ids { Id }
 import server/verbs { Verbs }
@@ -18,6 +21,7 @@ import ./label { Label }
 const max_calls = 10_000
 
 pub fn add_routes(edit router: http.Router<Text>) {
+  router.query("GET /days/:date/calls", list_calls)
   router.change("POST /days/:date/calls", add_call)
   router.query("GET /calls/:id", show_call)
   router.change("PATCH /calls/:id", change_call)
@@ -85,4 +89,74 @@ fn change_call(head: Head, edit tx: Tx, id: Id<CrewCalls>, patch: http.Patch<Det
 
 fn remove_call(head: Head, edit tx: Tx, id: Id<CrewCalls>) {
   tx.must_change("delete from {access.crew_calls(head)} where id = {id}")
+}
+
+// ## A day's list
+
+// `role` and `location` have to match exactly. `search` is any part of a name, a role or a
+// location.
+data Search is http.Query {
+  role: Label? = none,
+  location: Label? = none,
+  search: Label? = none,
+  sort: Text = "call_time",
+}
+
+// `total` counts the matches on all pages.
+data CallList { day: Day, total: Int, items: List<CallView>, next: Text? }
+CallList is Json { writes_null = true }
+
+fn list_calls(
+  head: Head,
+  edit tx: Tx,
+  date: Date,
+  search: Search,
+  paging: owned.Wanted<200>,
+) -> CallList {
+  day = days.find(edit tx, date)
+  query = db_query.build("calls", search.filter(date), search.order(), _ => calls_table(head))
+  total = row.required(tx.one<Int>(query.select_count()))
+  page = query.page_in<Call>(edit tx, paging.page())
+  CallList { day, total, items: page.items.map(call => call.view(day)), next: page.next }
+}
+
+fn calls_table(head: Head) -> db_query.Table {
+  from constants
+
+  db_query.table(
+    access.crew_calls(head).read_only(),
+    fields: [
+      db_query.column("id", :uuid),
+      db_query.column("date", :date),
+      db_query.column("name", :text),
+      db_query.column("role", :text),
+      db_query.column("location", :text),
+      db_query.column("offset_minutes", :int),
+    ],
+    rule: filters.everything(),  // The rows are already only this head's.
+  )
+}
+
+fn Search.filter(self, date: Date) -> Filter {
+  var tests: List<Filter> = [filters.compare("date", :equal, :date(date))]
+  if @role is some(role) { tests.push(filters.compare("role", :equal, :text(role))) }
+  if @location is some(place) {
+    tests.push(filters.compare("location", :equal, :text(place)))
+  }
+
+  if @search is some(part) {
+    fields = ["name", "role", "location"]
+    tests.push(:any_of(fields.map(field => filters.compare(field, :contains, :text(part)))))
+  }
+
+  :all_of(tests)
+}
+
+// A day's calls share one general call, so their offsets are in the order of their times.
+fn Search.order(self) -> List<filters.Sort> {
+  filters.parse_sort(match @sort {
+    "call_time" | "" => "offset_minutes,name"
+    "-call_time" => "-offset_minutes,name"
+    else => fail error.with_field(error.bad_request("must be call_time or -call_time"), "sort")
+  })
 }

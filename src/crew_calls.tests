@@ -109,3 +109,64 @@ test "a retry doesn't add a call twice, even if a reply is lost" {
     expect test_db.rows("select id from crew_call").size == 1
   })
 }
+
+// Follows the pages of a list, two calls at a time, and checks each page's total.
+fn listed(head: TestClient, query: Str) -> List<Text> {
+  path = "/days/2027-03-01/calls?limit=2&{query}"
+  var page = head.get(path), lines = List<Text>()
+  total = page.int_at("total")
+  loop {
+    expect page.int_at("total") == total
+    for i in 0..page.int_at("items.size") {
+      lines.push("{page.text_at("items.{i}.call_time")} {page.text_at("items.{i}.name")}")
+    }
+
+    if page.json_at("next") == "null" { break }
+    page = head.get("{path}&after={page.text_at("next")}")
+  }
+
+  expect lines.size == total
+  lines
+}
+
+test "a head filters, searches, sorts and pages their own crew's calls on one day" {
+  with_server(() => {
+    (office, gus) = one_day()
+    cam = new_head(office, "cam")
+    _ = put_day(office, "2027-03-02")
+    _ = post_call(gus, "Dee", 1110, "Rigger", "Quarry")
+    _ = post_call(gus, "Cy", 0, "Grip", "Quarry")
+    _ = post_call(gus, "Ada", 0, "Key Grip")
+    _ = post_call(gus, "Bo", -90)
+    _ = post_call(gus, "Tomorrow", 0, date: "2027-03-02")
+    _ = post_call(cam, "Adam", -30, "Grip", "Quarry")
+
+    expect listed(gus, "") == ["05:30 Bo", "07:00 Ada", "07:00 Cy", "25:30 Dee"]
+    expect listed(gus, "sort=-call_time") == ["25:30 Dee", "07:00 Ada", "07:00 Cy", "05:30 Bo"]
+    expect listed(gus, "role=Grip") == ["05:30 Bo", "07:00 Cy"]
+    expect listed(gus, "location=Quarry") == ["07:00 Cy", "25:30 Dee"]
+    expect listed(gus, "role=Grip&location=Quarry") == ["07:00 Cy"]
+    expect listed(gus, "search=ADA") == ["07:00 Ada"]
+    expect listed(gus, "search=grip&location=Stage+1") == ["05:30 Bo", "07:00 Ada"]
+    expect listed(gus, "search=quar") == ["07:00 Cy", "25:30 Dee"]
+    expect listed(gus, "search=%25").is_empty()
+    expect listed(gus, "role=&location=&search=&sort=&department_id=2") == listed(gus, "")
+    expect listed(cam, "") == ["06:30 Adam"]
+
+    // Another head's place in their list is no way into it.
+    next = gus.get("/days/2027-03-01/calls?limit=1").text_at("next")
+    expect cam.get("/days/2027-03-01/calls?after={next}").int_at("items.size") == 1
+
+    expect gus.get("/days/2027-03-01/calls?sort=department_id").text_at("field") == "sort"
+    expect gus.get("/days/2027-03-09/calls").status() == 404
+    expect office.get("/days/2027-03-01/calls").status() == 403
+  })
+}
+
+test "calls with the same time and name are each listed once" {
+  with_server(() => {
+    gus = one_day().1
+    for _ in 0..5 { _ = post_call(gus, "Ada", 0) }
+    expect listed(gus, "").size == 5
+  })
+}
