@@ -1,0 +1,70 @@
+// When a minor may be called. A minor's call time is never stored. It's worked out here each time
+// that it's shown, so no change to a wrap, a general call or a rest can leave it too early.
+import ./call_time { CallTime, Minutes, Offset }
+import ./day { Day }
+
+const minutes_per_day = 24 * 60
+
+// Up to a week.
+pub type RestMinutes = Int where 1 <= it <= 7 * minutes_per_day
+
+// Returns the latest wrap of the days before `day`, in minutes from the midnight that begins `day`,
+// on its clock. Returns none on the shoot's first day.
+pub fn last_wrap(day: Day, shoot: [Day]) -> Int? {
+  claim (result is not none) == (any other in shoot { is_before(other, day) })
+  claim if result is some(wrap) {
+    (every other in shoot {
+      if is_before(other, day) { wrapped_at(other) <= instant(day, wrap) }
+    })
+      and (any other in shoot {
+        is_before(other, day) and wrapped_at(other) == instant(day, wrap)
+      })
+  }
+
+  var latest: Int? = none
+  for other in shoot {
+    days_ago = day.date.day_number() - other.date.day_number()
+    if days_ago <= 0 { continue }
+    clock_change = day.utc_offset_minutes - other.utc_offset_minutes
+    wrap = other.wrap.minutes - days_ago * minutes_per_day + clock_change
+    latest = max(wrap, latest else wrap)
+  }
+
+  latest
+}
+
+// Returns the general call plus `offset`, unless that's before the rest ends or before 00:00, when
+// the call is held until then. Returns none if it would be after 99:59.
+pub fn minor_call(day: Day, wrap: Int?, rest: RestMinutes, offset: Offset) -> CallTime? {
+  spec planned = day.general_call.minutes + offset
+  spec first_allowed = if wrap is some(at) and at + rest > 0 { at + rest } else { 0 }
+  claim (result is not none) == (planned < 100 * 60 and first_allowed < 100 * 60)
+  claim if result is some(call) {
+    call.minutes == if planned >= first_allowed { planned } else { first_allowed }
+  }
+
+  var minutes = max(day.general_call.minutes + offset, 0)
+  if wrap is some(at) { minutes = max(minutes, at + rest) }
+  CallTime { minutes: try Minutes.of(minutes) }
+}
+
+// The harm: a minor gets less than their rest, in real minutes, between any earlier day's wrap and
+// their call.
+pub proof fn rest_is_never_cut_short(day: Day, shoot: [Day], rest: RestMinutes, offset: Offset) {
+  claim if minor_call(day, last_wrap(day, shoot), rest, offset) is some(call) {
+    every other in shoot {
+      if is_before(other, day) { instant(day, call.minutes) - wrapped_at(other) >= rest }
+    }
+  }
+}
+
+// A time on a day's call sheet, in minutes since 1970 in UTC.
+pub spec fn instant(day: Day, minutes: Int) -> Int {
+  day.date.day_number() * 1440 + minutes - day.utc_offset_minutes
+}
+
+pub spec fn wrapped_at(day: Day) -> Int { instant(day, day.wrap.minutes) }
+
+pub spec fn is_before(one: Day, other: Day) -> Bool {
+  one.date.day_number() < other.date.day_number()
+}
