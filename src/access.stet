@@ -144,3 +144,27 @@ pub CrewCalls is row_ids.Table {
 }
 
 pub fn crew_calls(head: Head) -> sql.Writable<CrewCalls> { CrewCalls.writable(head.crew) }
+
+// ## Minors
+// Only a Teacher reaches these tables.
+
+pub check Teacher {}
+
+pub Teacher is verbs.Caller<Text> {
+  checks = ["teacher"]
+
+  fn admit(take by: Staff<Text>, _given: (), edit tx: Tx) -> Teacher {
+    if holder(edit tx, :teacher) != some(copy by.id) { fail error.forbidden() }
+    Teacher {}
+  }
+}
+
+pub type Minors {}
+Minors is tables.Shared { name = "minor" }
+
+pub Minors is row_ids.Table {
+  Key = Uuid
+  fn column() -> row_ids.Column { Minors.whole().ids_in("id") }
+}
+
+pub fn minors(_: Teacher) -> sql.Writable<Minors, sql.Everyone> { Minors.rows() }

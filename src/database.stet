@@ -72,5 +72,15 @@ pub Migrations is db.Schema {
         """,
       message: "That would put a crew call before 00:00 or after 99:59.",
     ),
+    // Minors have tables of their own, so nothing that a head or the office reads can count them.
+    db.step(
+      "create_minor",
+      """
+        create table minor (
+          id uuid primary key default gen_random_uuid(),
+          name text not null,
+          rest_minutes integer not null check (rest_minutes > 0))
+        """,
+    ),
   ]
 }

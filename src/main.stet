@@ -16,6 +16,7 @@ import ./crew_calls
 import ./database
 import ./days
 import ./departments
+import ./minors
 import ./sign_in
 
 fn add_routes(edit router: http.Router<Text>) {
@@ -23,6 +24,7 @@ fn add_routes(edit router: http.Router<Text>) {
   days.add_routes(edit router)
   departments.add_routes(edit router)
   crew_calls.add_routes(edit router)
+  minors.add_routes(edit router)
   router.health("/healthz", () => true)
 }
 

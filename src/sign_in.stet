@@ -26,6 +26,15 @@ pub fn appoint_from_settings() {
     access.post_role,
     (tx, member) => access.appoint(edit tx, member, :office),
   )
+
+  // If a route could make a teacher, the office could make itself one and see the minors.
+  members.add_admin_from_env_with(
+    "TEACHER_NAME",
+    "TEACHER_PASSWORD",
+    accounts,
+    access.post_role,
+    (tx, member) => access.appoint(edit tx, member, :teacher),
+  )
 }
 
 // server/members slows down guessers itself.
