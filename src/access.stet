@@ -168,3 +168,8 @@ pub Minors is row_ids.Table {
 }
 
 pub fn minors(_: Teacher) -> sql.Writable<Minors, sql.Everyone> { Minors.rows() }
+
+pub type MinorCalls {}
+MinorCalls is tables.Shared { name = "minor_call" }
+
+pub fn minor_calls(_: Teacher) -> sql.Writable<MinorCalls, sql.Everyone> { MinorCalls.rows() }

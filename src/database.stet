@@ -82,5 +82,19 @@ pub Migrations is db.Schema {
           rest_minutes integer not null check (rest_minutes > 0))
         """,
     ),
+    // The teacher's offset is the planned one. rest.stet may hold the call until later.
+    db.step(
+      "create_minor_call",
+      """
+        create table minor_call (
+          date date not null references shoot_day on delete cascade,
+          minor_id uuid not null references minor on delete cascade,
+          role text not null,
+          location text not null,
+          planned_offset_minutes integer not null,
+          primary key (date, minor_id));
+        create index minor_call_by_minor on minor_call (minor_id)
+        """,
+    ),
   ]
 }

@@ -24,6 +24,10 @@ pub fn find(edit tx: Tx, date: Date) -> Day {
   error.found(tx.one<Day>("select * from {access.days()} where date = {date}"))
 }
 
+pub fn before(edit tx: Tx, date: Date) -> List<Day> {
+  tx.all<Day>("select * from {access.days()} where date < {date}")
+}
+
 fn list_days(_: SignedIn<Text>, paging: owned.Wanted<200>) -> Page<Day> {
   db.page<Day>(access.days(), "date", paging.page())
 }
@@ -54,7 +58,7 @@ fn set_day(office: Office, edit tx: Tx, date: Date, times: DayTimes) -> Day {
     """))
 }
 
-// Its calls go with it.
+// Its calls go with it. A refusal for a day that has some would give away a minor's.
 fn remove_day(office: Office, edit tx: Tx, date: Date) {
   tx.must_change("delete from {access.editable_days(office)} where date = {date}")
 }

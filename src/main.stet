@@ -16,6 +16,7 @@ import ./crew_calls
 import ./database
 import ./days
 import ./departments
+import ./minor_calls
 import ./minors
 import ./sign_in
 
@@ -25,6 +26,7 @@ fn add_routes(edit router: http.Router<Text>) {
   departments.add_routes(edit router)
   crew_calls.add_routes(edit router)
   minors.add_routes(edit router)
+  minor_calls.add_routes(edit router)
   router.health("/healthz", () => true)
 }
 

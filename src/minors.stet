@@ -60,6 +60,7 @@ fn change_minor(
   after
 }
 
+// Their calls go with them.
 fn remove_minor(teacher: Teacher, edit tx: Tx, id: Id<Minors>) {
   tx.must_change("delete from {access.minors(teacher)} where id = {id}")
 }

@@ -1,0 +1,141 @@
+// The set teacher's calls for minors. Each minor has at most one on a day.
+import error
+import json { Json }
+import sql { Row }
+import time { Date }
+import server/db { Tx }
+import server/http
+import server/row_ids { Id }
+import server/verbs { Verbs }
+import ./access { Minors, Teacher }
+import ./call_time { CallTime, Offset }
+import ./day { Day }
+import ./days
+import ./label { Label }
+import ./minors { Minor }
+import ./rest
+
+pub fn add_routes(edit router: http.Router<Text>) {
+  router.query("GET /days/:date/minors", list_calls)
+
+  // A repeat is worked out afresh, since the first reply's time may have become too early.
+  router.change("PUT /days/:date/minors/:id", set_call, key: :ignored)
+  router.change("DELETE /days/:date/minors/:id", remove_call)
+}
+
+data Call is Row { minor: Minor, role: Text, location: Text, planned_offset_minutes: Offset }
+
+// `call_time` and `offset_minutes` are none if the call would be after 99:59.
+data CallView {
+  id: Id<Minors>,
+  name: Text,
+  role: Text,
+  location: Text,
+  rest_minutes: Int,
+  planned_offset_minutes: Int,
+  offset_minutes: Int?,
+  call_time: CallTime?,
+  is_held: Bool,
+}
+
+CallView is Json { writes_null = true }
+
+fn Call.view(self, day: Day, wrap: Int?) -> CallView {
+  call_time = rest.minor_call(day, wrap, @minor.rest_minutes, @planned_offset_minutes)
+  offset_minutes = call_time.map(time => time.minutes - day.general_call.minutes)
+  CallView {
+    id: @minor.id,
+    name: @minor.name,
+    role: @role,
+    location: @location,
+    rest_minutes: @minor.rest_minutes,
+    planned_offset_minutes: @planned_offset_minutes,
+    offset_minutes,
+    call_time,
+    is_held: offset_minutes != some(@planned_offset_minutes),
+  }
+}
+
+// Returns the calls as the teacher sees them, earliest first. One that has no time comes before the
+// rest, since it needs attention.
+fn sheet(day: Day, shoot: [Day], calls: [Call]) -> List<CallView> {
+  // Nobody is left out, and nobody is added.
+  claim result.size == calls.size
+  claim every call in calls {
+    any shown in result {
+      shown.id == call.minor.id and shown.rest_minutes == call.minor.rest_minutes
+    }
+  }
+
+  claim every shown in result {
+    if shown.call_time is some(time) {
+      shown.offset_minutes is some(offset) and time.minutes == day.general_call.minutes + offset
+    }
+  }
+
+  // No time that's shown is before the end of that minor's rest.
+  claim every shown in result {
+    if shown.call_time is some(time) {
+      every other in shoot {
+        if rest.is_before(other, day) {
+          rest.instant(day, time.minutes) >= rest.wrapped_at(other) + shown.rest_minutes
+        }
+      }
+    }
+  }
+
+  wrap = rest.last_wrap(day, shoot)
+  var views = calls.map(call => call.view(day, wrap))
+  views.sort_by(view => view.call_time?.minutes else -1)
+  views
+}
+
+data CallList is Json { day: Day, items: List<CallView> }
+
+fn list_calls(teacher: Teacher, edit tx: Tx, date: Date) -> CallList {
+  day = days.find(edit tx, date)
+  calls = tx.all<Call>("""
+    select * from {access.minor_calls(teacher)} join {access.minors(teacher)} on minor.id = minor_id
+    where date = {date} order by name, id
+    """)
+  CallList { day, items: sheet(day, days.before(edit tx, date), calls) }
+}
+
+data Details is Json { role: Label, location: Label, offset_minutes: Offset }
+
+fn set_call(teacher: Teacher, edit tx: Tx, date: Date, id: Id<Minors>, new: Details) -> CallView {
+  (day, minor) = (days.find(edit tx, date), minors.find(edit tx, teacher, id))
+  wanted = day.call_at(new.offset_minutes)
+  call = Call {
+    minor,
+    role: new.role,
+    location: new.location,
+    planned_offset_minutes: new.offset_minutes,
+  }
+
+  [view] = sheet(day, days.before(edit tx, date), [call]) else panic("a sheet has each call once")
+  if view.call_time != some(wanted) { fail still_resting(view.offset_minutes) }
+
+  tx.execute("""
+    insert into {access.minor_calls(teacher)} (date, minor_id, role, location, planned_offset_minutes)
+    values ({date}, {id}, {new.role}, {new.location}, {new.offset_minutes})
+    on conflict (date, minor_id) do update set role = excluded.role, location = excluded.location,
+      planned_offset_minutes = excluded.planned_offset_minutes
+    """)
+  view
+}
+
+fn still_resting(earliest_offset: Int?) -> error.Error {
+  offset = earliest_offset
+    else return error.conflict("their rest lasts past 99:59 on that day", code: "still_resting")
+  error.conflict(
+    "they're still resting, and the earliest offset is {offset}",
+    code: "still_resting",
+  )
+}
+
+fn remove_call(teacher: Teacher, edit tx: Tx, date: Date, id: Id<Minors>) {
+  tx.must_change(
+    "delete from {access.minor_calls(teacher)} where date = {date} and minor_id = {id}"
+  )
+}

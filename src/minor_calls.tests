@@ -1,0 +1,126 @@
+import tasks
+import server/scenarios { Reply, TestClient }
+import ./days { put_day }
+import ./departments { new_head }
+import ./main { with_server }
+import ./minors { post_minor }
+import ./sign_in { signed_in }
+
+with scenarios
+
+pub fn put_minor_call(client: TestClient, id: Str, offset: Int, date: Str = "2027-03-02") -> Reply {
+  details = json.object().put("role", "Young lead").put("location", "Stage 1")
+  client.put("/days/{date}/minors/{id}", details.put("offset_minutes", offset).finish())
+}
+
+fn listed(teacher: TestClient) -> List<Text> {
+  json.decode<CallList>(teacher.get("/days/2027-03-02/minors").body).items.map(call => {
+    time = call.call_time.map(at => at.text()) else "no call"
+    "{time} {call.name}{if call.is_held { ", held" } else { "" }}"
+  })
+}
+
+// Returns the office, the teacher, and the id of Zoe, who needs 12 hours of rest. Two days each run
+// from 07:00 to 19:00.
+fn two_days() -> (TestClient, TestClient, Text) {
+  (office, teacher) = (signed_in("office"), signed_in("teacher"))
+  for date in ["2027-03-01", "2027-03-02"] { expect put_day(office, date).status() == 200 }
+  (office, copy teacher, post_minor(teacher, "Zoe").text_at("id"))
+}
+
+test "the teacher sees every minor on the day, in the order of their calls" {
+  with_server(() => {
+    (office, teacher, zoe) = two_days()
+    (milo, kit) =
+      (post_minor(teacher, "Milo").text_at("id"), post_minor(teacher, "Kit").text_at("id"))
+    expect put_minor_call(teacher, milo, 120).text_at("call_time") == "09:00"
+    _ = put_minor_call(teacher, zoe, 30)
+    _ = put_minor_call(teacher, kit, 0, "2027-03-01")
+    expect listed(teacher) == ["07:30 Zoe", "09:00 Milo"]
+
+    _ = put_minor_call(teacher, zoe, 120)
+    expect listed(teacher) == ["09:00 Milo", "09:00 Zoe"]
+    expect teacher.delete("/days/2027-03-02/minors/{kit}").status() == 404
+    expect teacher.delete("/days/2027-03-02/minors/{zoe}").status() == 204
+    expect teacher.delete("/minors/{milo}").status() == 204
+    expect listed(teacher).is_empty()
+
+    for other in [new_head(office, "gus"), office] {
+      expect other.get("/days/2027-03-01/minors").status() == 403
+      expect put_minor_call(other, kit, 0).status() == 403
+      expect other.delete("/days/2027-03-01/minors/{kit}").status() == 403
+    }
+  })
+}
+
+test "a call during the rest is refused, and changes nothing" {
+  with_server(() => {
+    (_, teacher, zoe) = two_days()
+    expect put_minor_call(teacher, zoe, 0).status() == 200
+    refused = put_minor_call(teacher, zoe, -1)
+    expect refused.status() == 409 and refused.text_at("code") == "still_resting"
+    expect refused.text_at("error").ends_with("the earliest offset is 0")
+    expect put_minor_call(teacher, zoe, -421, "2027-03-01").status() == 400
+    expect put_minor_call(teacher, zoe, 0, "2027-03-03").status() == 404
+    expect listed(teacher) == ["07:00 Zoe"]
+  })
+}
+
+test "a late wrap holds a call, and correcting the wrap lets it go" {
+  with_server(() => {
+    (office, teacher, zoe) = two_days()
+    _ = put_minor_call(teacher, zoe, 60)
+    _ = put_minor_call(teacher, post_minor(teacher, "Milo", 10 * 60).text_at("id"), 300)
+    expect put_day(office, "2027-03-01", wrap: "25:30").status() == 200
+    expect listed(teacher) == ["12:00 Milo", "13:30 Zoe, held"]
+
+    sheet = teacher.get("/days/2027-03-02/minors")
+    expect sheet.int_at("items.1.offset_minutes") == 390
+    expect sheet.int_at("items.1.planned_offset_minutes") == 60
+
+    _ = put_day(office, "2027-03-01", wrap: "19:30")
+    expect listed(teacher) == ["08:00 Zoe", "12:00 Milo"]
+  })
+}
+
+test "so does an earlier general call, a clock change, a longer rest or a day that's added before" {
+  with_server(() => {
+    (office, teacher, zoe) = two_days()
+    _ = put_minor_call(teacher, zoe, 0)
+    expect put_day(office, "2027-03-02", "05:00").status() == 200
+    expect listed(teacher) == ["07:00 Zoe, held"]
+    _ = put_day(office, "2027-03-02", utc_offset: 60)
+    expect listed(teacher) == ["08:00 Zoe, held"]
+    _ = teacher.patch("/minors/{zoe}", `{"rest_minutes":840}`)
+    expect listed(teacher) == ["10:00 Zoe, held"]
+    _ = put_day(office, "2027-02-28", wrap: "45:00")
+    expect listed(teacher) == ["12:00 Zoe, held"]
+  })
+}
+
+test "a minor whose rest outlasts the day is still listed, first, with no time" {
+  with_server(() => {
+    (_, teacher, zoe) = two_days()
+    _ = put_minor_call(teacher, zoe, 60)
+    _ = put_minor_call(teacher, post_minor(teacher, "Milo").text_at("id"), 0)
+    _ = teacher.patch("/minors/{zoe}", `{"rest_minutes":10080}`)
+    expect listed(teacher) == ["no call Zoe, held", "07:00 Milo"]
+    expect put_minor_call(teacher, zoe, 5579).text_at("code") == "still_resting"
+  })
+}
+
+test "a call that's set just as the wrap runs late is refused or held" {
+  with_server(() => {
+    (office, teacher, zoe) = two_days()
+    statuses = simulate(only: [], () => tasks.map_index(2, i => {
+      if i == 0 {
+        put_minor_call(teacher, zoe, 0).status()
+      } else {
+        put_day(office, "2027-03-01", wrap: "22:00").status()
+      }
+    }))
+
+    expect (statuses == [200, 200] and listed(teacher) == ["10:00 Zoe, held"])
+      or (statuses == [409, 200] and listed(teacher).is_empty())
+  })
+}
