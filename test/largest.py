@@ -1,0 +1,136 @@
+#!/usr/bin/env python3
+"""Fills the built server to each of its quotas, with the longest texts, and reads it all back."""
+import csv, datetime, http.client, io, json, os, subprocess, time, urllib.parse
+
+DAYS, CALLS, MINORS = 10_000, 10_000, 2_000
+
+
+class Client:
+    def __init__(self, name):
+        self.connection = http.client.HTTPConnection("127.0.0.1", os.environ["PORT"], timeout=60)
+        self.headers = {"content-type": "application/json"}
+        token = self.send("POST", "/login", {"name": name, "password": f"{name}'s password"})["token"]
+        self.headers["authorization"] = f"Bearer {token}"
+
+    def send(self, method, path, body=None, status=200):
+        self.connection.request(method, path, body and json.dumps(body).encode(), self.headers)
+        reply = self.connection.getresponse()
+        text = reply.read()
+        assert reply.status == status, (method, path, reply.status, text[:300])
+        return json.loads(text) if text else None
+
+    def pages(self, path):
+        page = self.send("GET", path)
+        items = page["items"]
+        while page.get("next"):
+            page = self.send("GET", f"{path}&after={page['next']}")
+            items += page["items"]
+        return items
+
+
+def load(table, rows):
+    """Adds rows straight to the database, since a request for each would take most of a minute."""
+    text = io.StringIO()
+    csv.writer(text).writerows(rows)
+    copy = f"copy {table} from stdin (format csv, encoding 'utf8')"
+    subprocess.run(["psql", "-qXc", copy, os.environ["DATABASE_URL"]], input=text.getvalue().encode(), check=True)
+
+
+def label(number):
+    """Has 200 characters, most of them of four bytes."""
+    return "\N{CLAPPER BOARD}" * 195 + f"{number:05}"
+
+
+def hh_mm(minutes):
+    return f"{minutes // 60:02}:{minutes % 60:02}"
+
+
+def fill_days():
+    office = Client("office")
+    dates = [datetime.date(2027, 3, 1) + datetime.timedelta(days=n) for n in range(DAYS + 1)]
+    times = {"general_call": "07:00", "wrap": "19:00", "utc_offset_minutes": 0}
+    load("shoot_day", [(date, *times.values()) for date in dates[:-2]])
+    office.send("PUT", f"/days/{dates[-2]}", times)
+    assert office.send("PUT", f"/days/{dates[-1]}", times, 409)["code"] == "full"
+    assert len(office.pages("/days?limit=200")) == DAYS
+    return dates[-3], dates[-2]
+
+
+def fill_calls(date):
+    office = Client("office")
+    department = office.send("POST", "/departments", {"name": label(0)}, 201)
+    head = {"name": "gus", "password": "gus's password", "department_id": department["id"]}
+    office.send("POST", "/heads", head, 201)
+
+    gus, path = Client("gus"), f"/days/{date}/calls"
+    calls = [
+        {"name": label(n), "role": label(n % 7), "location": label(0), "offset_minutes": n % 6000 - 420}
+        for n in range(CALLS)
+    ]
+    columns = "department_id, date, name, role, location, offset_minutes"
+    load(f"crew_call ({columns})", [(department["id"], date, *call.values()) for call in calls[:-1]])
+    gus.send("POST", path, calls[-1], 201)
+    assert gus.send("POST", path, calls[0], 409)["code"] == "full"
+
+    expected = sorted((hh_mm(420 + call["offset_minutes"]), call["name"]) for call in calls)
+    assert [(call["call_time"], call["name"]) for call in gus.pages(f"{path}?limit=200")] == expected
+    search = urllib.parse.urlencode({"role": label(3), "location": label(0), "search": label(10)})
+    assert gus.send("GET", f"{path}?{search}")["total"] == 1
+
+
+def fill_minors(day_before, date):
+    teacher = Client("teacher")
+    for n in range(MINORS):
+        minor = teacher.send("POST", "/minors", {"name": label(n), "rest_minutes": 720 - n % 720}, 201)
+        call = {"role": label(n), "location": label(n), "offset_minutes": 0}
+        teacher.send("PUT", f"/days/{date}/minors/{minor['id']}", call)
+    assert teacher.send("POST", "/minors", {"name": "Zoe", "rest_minutes": 720}, 409)["code"] == "full"
+    assert len(teacher.pages("/minors?limit=200")) == MINORS
+
+    late = {"general_call": "07:00", "wrap": "25:00", "utc_offset_minutes": 0}
+    Client("office").send("PUT", f"/days/{day_before}", late)
+    expected = sorted((hh_mm(max(420, 60 + 720 - n % 720)), label(n)) for n in range(MINORS))
+    sheet = teacher.send("GET", f"/days/{date}/minors")["items"]
+    assert [(call["call_time"], call["name"]) for call in sheet] == expected
+
+
+def change_full_day(date):
+    office = Client("office")
+    office.send("PUT", f"/days/{date}", {"general_call": "07:00", "wrap": "20:00", "utc_offset_minutes": 0})
+    office.send("PUT", f"/days/{date}", {"general_call": "06:59", "wrap": "20:00", "utc_offset_minutes": 0}, 409)
+    office.send("DELETE", f"/days/{date}", status=204)
+
+
+def wait_until_ready(server):
+    for _ in range(600):
+        assert server.poll() is None, "the server stopped"
+        try:
+            probe = http.client.HTTPConnection("127.0.0.1", os.environ["PORT"], timeout=5)
+            probe.request("GET", "/healthz")
+            if probe.getresponse().status == 200:
+                return
+        except OSError:
+            pass
+        time.sleep(0.1)
+    raise SystemExit("the server didn't start")
+
+
+settings = {
+    "OFFICE_NAME": "office",
+    "OFFICE_PASSWORD": "office's password",
+    "TEACHER_NAME": "teacher",
+    "TEACHER_PASSWORD": "teacher's password",
+}
+with open("server.log", "w") as log:
+    server = subprocess.Popen([os.environ["PROGRAM"]], env=os.environ | settings, stderr=log)
+try:
+    wait_until_ready(server)
+    day_before, date = fill_days()
+    fill_calls(date)
+    fill_minors(day_before, date)
+    change_full_day(date)
+finally:
+    server.terminate()
+    server.wait()
+
+assert "\N{CLAPPER BOARD}" not in open("server.log", encoding="utf-8").read(), "a name is in the log"
