@@ -44,6 +44,7 @@ data CallView is Json {
 }
 
 fn Call.view(self, day: Day) -> CallView {
+  claim succeeds == (0 <= day.general_call.minutes + @details.offset_minutes < 100 * 60)
   claim if succeeds { result.offset_minutes == @details.offset_minutes }
   claim if succeeds {
     result.call_time.minutes == day.general_call.minutes + result.offset_minutes

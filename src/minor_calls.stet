@@ -57,13 +57,20 @@ fn Call.view(self, day: Day, wrap: Int?) -> CallView {
 }
 
 // Returns the calls as the teacher sees them, earliest first. One that has no time comes before the
-// rest, since it needs attention.
+// others, since it needs attention.
 fn sheet(day: Day, shoot: [Day], calls: [Call]) -> List<CallView> {
-  // Nobody is left out, and nobody is added.
+  // Nobody is left out or added, and each has the time that rest.stet gives them.
   claim result.size == calls.size
   claim every call in calls {
     any shown in result {
-      shown.id == call.minor.id and shown.rest_minutes == call.minor.rest_minutes
+      shown.id == call.minor.id
+        and shown.rest_minutes == call.minor.rest_minutes
+        and shown.call_time == rest.minor_call(
+          day,
+          rest.last_wrap(day, shoot),
+          call.minor.rest_minutes,
+          call.planned_offset_minutes,
+        )
     }
   }
 
