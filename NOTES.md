@@ -6,6 +6,8 @@
 - **Whose wrap starts a minor's rest?** We use the day's wrap, whether or not that minor worked on it, since that never gives less rest than their own dismissal before it would.
 - **How long is the required rest?** It differs by age and place, so the teacher gives it for each minor.
 - **What if the wrap runs late after a minor's call is set?** We move the call to the end of the rest. Refusing the wrap would tell the office that there's a minor.
+- **Which day is "the previous day" after a day off?** Every earlier shooting day counts, and the latest wrap decides.
+- **May a minor be called after that day's own wrap?** The spec doesn't forbid it, so they may, and a held call can land there. The next rest still counts from the wrap, so the office has to put the real one.
 
 ## Rules that must always hold
 
@@ -15,3 +17,19 @@
 4. A minor is never called before their required rest after the previous day's wrap has ended.
 5. A call time is the general call plus the call's offset.
 6. A time is written as HH:MM, with hours past 24 after midnight, and reads back as the same minutes.
+
+## Other rules
+
+- The service doesn't know anyone's age. A minor is whoever is on the teacher's roll, so a head mustn't enter one as crew.
+- The office and the teacher can't read crew calls. But the office makes heads' accounts, so it could make one for itself. It can't make or remove the teacher's.
+- A head has one department, and a department may have several heads. Its calls stay when a head is removed. A head who loses their password is removed and added again.
+- Another department's call gets 404. A route for another kind of caller gets 403, whether or not its row exists.
+- A wrap can't be before its day's general call.
+- An offset that would put a call before 00:00 or after 99:59 gets 400. A general call that would do that to a crew call gets 409.
+- The office's changes are never refused for a minor's sake. A minor's call that they'd put before 00:00 is held until then, and one after 99:59 is listed first, with a null time.
+- A held call goes back to its planned offset once that's allowed again.
+- A minor has at most one call on a day, and a change to their rest applies to all days, past ones too.
+- Removing a day removes all of its calls, and its wrap no longer counts toward a rest. Removing a minor removes their calls.
+- `role` and `location` match exactly. `search` matches any part of a name, a role or a location, and ignores the case of ASCII letters. Calls at the same time are in the order of their names.
+- A session lasts 30 days.
+- A shoot may have 10,000 days and 2,000 minors, and a department 10,000 calls on a day. Past that, the reply is 409 `full`. A crew member's, minor's or department's name, a role or a location has up to 200 characters, and a rest is from a minute to a week.

@@ -1,3 +1,82 @@
 # Department Call Lists
 
-An HTTP service, on Postgres, for a film shoot's staggered calls. SPEC.md says what it's for.
+An HTTP service, on Postgres, for one film shoot's staggered calls.
+
+- **A department head** adds their own crew's calls, moves each by its offset from the general call, and filters, searches and sorts them.
+- **The set teacher** keeps the performers who are minors, and their calls. Nobody else sees those.
+- **The production office** keeps the shooting days, the departments and the heads' accounts.
+
+## Running it
+
+Build it with `stet build`, and give it a Postgres database, version 14 or later. The settings create the office's account and the teacher's. It listens on 127.0.0.1:8080, unless you set `HOST` or `PORT`.
+
+    export OFFICE_NAME=office OFFICE_PASSWORD='the office password'
+    export TEACHER_NAME=teacher TEACHER_PASSWORD='the teacher password'
+    DATABASE_URL=postgres://localhost/calls tmp/main
+
+Whoever knows the teacher's password can see the minors, so have the teacher change it. To replace either account, or a lost password, restart with a new name. The old account then ends.
+
+This sets up two days, a grip and a minor. It needs curl 7.82 or later.
+
+    log_in() { curl -s 127.0.0.1:8080/login -d "name=$1&password=$2" | sed 's/.*"token":"\([^"]*\)".*/\1/'; }
+    send() { curl -s -H "Authorization: Bearer $1" -X "$2" "127.0.0.1:8080$3" ${4:+--json} ${4:+"$4"}; echo; }
+
+    office=$(log_in office 'the office password')
+    send $office PUT /days/2027-03-01 '{"general_call":"07:00","wrap":"19:00","utc_offset_minutes":0}'
+    send $office PUT /days/2027-03-02 '{"general_call":"07:00","wrap":"19:00","utc_offset_minutes":0}'
+    send $office POST /departments '{"name":"Grip"}'
+    send $office POST /heads '{"name":"gus","password":"the grip password","department_id":1}'
+
+    gus=$(log_in gus 'the grip password')
+    send $gus POST /days/2027-03-02/calls '{"name":"Ada","role":"Rigger","location":"Quarry","offset_minutes":-45}'
+    send $gus GET '/days/2027-03-02/calls?location=Quarry&sort=call_time'  # Ada, at 06:15
+
+    teacher=$(log_in teacher 'the teacher password')
+    zoe=$(send $teacher POST /minors '{"name":"Zoe","rest_minutes":720}' | cut -d'"' -f4)
+    send $teacher PUT /days/2027-03-02/minors/$zoe '{"role":"Lead","location":"Quarry","offset_minutes":60}'
+    send $office PUT /days/2027-03-01 '{"general_call":"07:00","wrap":"25:30","utc_offset_minutes":0}'
+    send $teacher GET /days/2027-03-02/minors  # After that late wrap, Zoe is held until 13:30.
+
+## Routes
+
+| Who | Route | Takes |
+|-|-|-|
+| Anyone | `POST /login` | `name`, `password`. The reply has the bearer `token` |
+| | `GET /healthz` | |
+| Signed in | `POST /logout` | |
+| | `POST /password` | `password`, `new_password`. The reply has a new `token` |
+| | `GET /days` | |
+| Office | `PUT`, `DELETE /days/:date` | `general_call`, `wrap`, `utc_offset_minutes` |
+| | `GET`, `POST /departments` | `name` |
+| | `GET`, `POST /heads`, `DELETE /heads/:id` | `name`, `password`, `department_id` |
+| Head | `GET /days/:date/calls` | `?role=`, `location=`, `search=`, and `sort=call_time` or `-call_time`. The reply has the `total` of all pages |
+| | `POST /days/:date/calls` | `name`, `role`, `location`, `offset_minutes` |
+| | `GET`, `PATCH`, `DELETE /calls/:id` | Any of those |
+| Teacher | `GET`, `POST /minors`, `PATCH`, `DELETE /minors/:id` | `name`, `rest_minutes` |
+| | `GET /days/:date/minors` | The reply has all of that day's minors at once |
+| | `PUT`, `DELETE /days/:date/minors/:id` | `role`, `location`, `offset_minutes` |
+
+Other lists come in pages of up to 200. Pass `limit`, and a page's `next` as `after`. To retry the POST of a call, a minor or a department safely, send an `Idempotency-Key` header.
+
+A day's `wrap` is the planned one until the office puts the real one. `utc_offset_minutes` is how far that day's clock is ahead of UTC, such as -480 for a winter day in Los Angeles, so that a change of clocks doesn't shorten a rest.
+
+The teacher can't set a call that falls in the minor's rest. If a later change would put it there, the call moves to the end of the rest, and shows `is_held` beside its `planned_offset_minutes`. Nobody is notified, so the teacher should look again after each wrap.
+
+## What's proved, and what's tested
+
+Proved, for all inputs:
+
+- Every time from 00:00 to 99:59 is written as HH:MM and reads back as the same minutes. No other text is read as a time.
+- A call's time is its day's general call plus the offset that's shown with it.
+- A minor's call is never before the end of their rest after any earlier day's wrap. It's at the planned time if that's allowed, and otherwise at the first minute that is. It has no time only if that would be after 99:59.
+- The teacher's list has every minor whose call was loaded for it.
+
+Those proofs start from the rows that were loaded. Finding the right day, the earlier days and the day's minors in the database is only tested, and so is the JSON around the times.
+
+Only tested:
+
+- A head's calls, searches, counts and pages have only their own crew. One test tries every route as another department's head, and another compares a head's replies with and without another department's call.
+- Nobody but the teacher can tell that there's a minor. The same comparison is made for a head, the office and a stranger. It doesn't compare how long replies take.
+- Filters, order, sign-in, retries, changes that are made at the same moment, and the built server at each of its quotas.
+
+Checked at run time: the database refuses any change that would put a crew call before 00:00 or after 99:59.
