@@ -8,3 +8,7 @@ limits src/main.stet
   // One file says which rows a statement can reach. Plain SQL could reach any.
   only src/access may use server/tables
   nobody may use db.unchecked
+
+  // Another opt-out, such as owned.any_tenant, could get round the claims in src/main.stet.
+  only src/access may use members.allowed_by_app, tables.any_owner_references
+  nobody may use other opt-outs

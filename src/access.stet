@@ -28,17 +28,23 @@ pub const post_role: Int = 1
 type Posts {}
 Posts is tables.Shared { name = "post" }
 
+fn posts() -> sql.Writable<Posts, sql.Everyone> { Posts.rows() }
+
 // Whoever held the post before loses their account.
 pub fn appoint(edit tx: Tx, member: NewMember, post: Post) {
   if holder(edit tx, post) is some(id) {
     members.remove_account(edit tx, id, members.allowed_by_app(), accounts)
   }
 
-  tx.execute("insert into {Posts.rows()} (title, member_id) values ({post}, {member.id})")
+  tx.execute("insert into {posts()} (title, member_id) values ({post}, {member.id})")
 }
 
 fn holder(edit tx: Tx, post: Post) -> Text? {
-  tx.one<Text>("select member_id from {Posts.rows()} where title = {post}")
+  tx.one<Text>("select member_id from {posts()} where title = {post}")
+}
+
+spec fn is_found_to_hold(member_id: Str, post: Post) -> Bool {
+  any holder(_, asked) returned some(found) { asked == post and found == member_id }
 }
 
 // The production office, which keeps the days and the departments.
@@ -48,6 +54,8 @@ pub Office is verbs.Caller<Text> {
   checks = ["office"]
 
   fn admit(take by: Staff<Text>, _given: (), edit tx: Tx) -> Office {
+    claim succeeds == is_found_to_hold(by.id, :office)
+
     if holder(edit tx, :office) != some(copy by.id) { fail error.forbidden() }
     Office { staff: by }
   }
@@ -154,6 +162,8 @@ pub Teacher is verbs.Caller<Text> {
   checks = ["teacher"]
 
   fn admit(take by: Staff<Text>, _given: (), edit tx: Tx) -> Teacher {
+    claim succeeds == is_found_to_hold(by.id, :teacher)
+
     if holder(edit tx, :teacher) != some(copy by.id) { fail error.forbidden() }
     Teacher {}
   }

@@ -4,6 +4,7 @@
 
 import cores
 import settings
+import sql
 import system
 import server/config
 import server/db { Db }
@@ -11,6 +12,7 @@ import server/http
 import server/members_sql
 import server/session
 import server/session_sql
+import server/tables
 import ./access
 import ./crew_calls
 import ./database
@@ -19,6 +21,44 @@ import ./departments
 import ./minor_calls
 import ./minors
 import ./sign_in
+
+// ## Rules for every route, including any that's added later
+
+// A statement gets a table's rows only from these functions, so the rules below miss none. Each
+// `column` only lets the library see that the rows of a repeated reply still exist.
+claim never uses sql.any_owned except [
+  access.posts,
+  access.days,
+  access.editable_days,
+  access.departments,
+  access.heads,
+  access.Head.admit,
+  access.crew_calls,
+  access.minors,
+  access.minor_calls,
+  access.Departments.column,
+  access.Heads.column,
+  access.CrewCalls.column,
+  access.Minors.column,
+]
+
+// None of the others brings in the minors' tables, as it might for a subquery.
+claim never uses tables.Shared.rows except [access.posts, access.minors, access.minor_calls]
+claim never uses tables.Shared.whole except [access.Minors.column]
+
+// Only the teacher's own requests reach the minors' tables.
+claim before access.minors(_) inside http.run_route { access.Teacher.admit returned _ }
+claim before access.minor_calls(_) inside http.run_route { access.Teacher.admit returned _ }
+
+// They can't copy anything from there to the days, departments, heads or crew calls.
+claim before access.editable_days(_) inside http.run_route { not access.Teacher.admit called }
+claim before access.departments(_) inside http.run_route { not access.Teacher.admit called }
+claim before access.heads(_) inside http.run_route { not access.Teacher.admit called }
+claim before access.crew_calls(_) inside http.run_route { not access.Teacher.admit called }
+
+// Only the settings appoint a teacher.
+claim never uses access.posts except [access.holder, access.appoint]
+claim never uses access.appoint except [sign_in.appoint_from_settings]
 
 fn add_routes(edit router: http.Router<Text>) {
   sign_in.add_routes(edit router)
