@@ -131,6 +131,10 @@ pub Head is verbs.Caller<Text> {
   checks = ["head"]
 
   fn admit(take by: SignedIn<Text>, _given: (), edit tx: Tx) -> Head {
+    // The library checks that it's the caller who is a head of that department.
+    claim if succeeds { tables.Admits.admit_in<Heads> returned _ }
+    claim before tables.Admits.admit_in<Heads>(_, member, _, _) { member.id == by.owner().id }
+
     department_id = tx.one<Int>("select department_id from {Heads.rows_naming(by.owner())}")
       else fail error.forbidden()
     (crew, _) = Heads.admit_in(edit tx, by.owner(), "{department_id}")
@@ -151,7 +155,13 @@ pub CrewCalls is row_ids.Table {
   fn column() -> row_ids.Column { CrewCalls.whole().ids_in("id") }
 }
 
-pub fn crew_calls(head: Head) -> sql.Writable<CrewCalls> { CrewCalls.writable(head.crew) }
+pub fn crew_calls(head: Head) -> sql.Writable<CrewCalls> {
+  // These are the rows whose department_id is the head's. For an empty id, the library gives none.
+  claim result.untyped.is_table("crew_call".bytes, "department_id".bytes)
+  claim head.crew.id.is_empty() or result.untyped.filters_by([sql.tagged_text(head.crew.id.bytes)])
+
+  CrewCalls.writable(head.crew)
+}
 
 // ## Minors
 // Only a Teacher reaches these tables.

@@ -114,18 +114,16 @@ fn list_calls(
   search: Search,
   paging: owned.Wanted<200>,
 ) -> CallList {
-  day = days.find(edit tx, date)
-  query = db_query.build("calls", search.filter(date), search.order(), _ => calls_table(head))
+  (day, calls) = (days.find(edit tx, date), access.crew_calls(head).read_only())
+  query = db_query.build("calls", search.filter(date), search.order(), _ => calls_table(calls))
   total = row.required(tx.one<Int>(query.select_count()))
   page = query.page_in<Call>(edit tx, paging.page())
   CallList { day, total, items: page.items.map(call => call.view(day)), next: page.next }
 }
 
-fn calls_table(head: Head) -> db_query.Table {
-  from constants
-
+fn calls_table(calls: sql.Rows<CrewCalls>) -> db_query.Table {
   db_query.table(
-    access.crew_calls(head).read_only(),
+    calls,
     fields: [
       db_query.column("id", :uuid),
       db_query.column("date", :date),

@@ -2,7 +2,7 @@ import tasks
 import server/scenarios { Reply, TestClient }
 import server/test_db
 import ./days { put_day }
-import ./departments { new_head }
+import ./departments { new_head, post_department, post_head }
 import ./main { with_server }
 import ./sign_in { signed_in }
 
@@ -168,5 +168,53 @@ test "calls with the same time and name are each listed once" {
     gus = one_day().1
     for _ in 0..5 { _ = post_call(gus, "Ada", 0) }
     expect listed(gus, "").size == 5
+  })
+}
+
+test "two heads of one department share its calls" {
+  with_server(() => {
+    (office, gus) = one_day()
+    _ = post_head(office, "gil", office.get("/heads").int_at("items.0.department_id"))
+    gil = signed_in("gil")
+    ada = "/calls/{post_call(gus, "Ada", 0).text_at("id")}"
+    bo = "/calls/{post_call(gil, "Bo", 30).text_at("id")}"
+    expect gil.patch(ada, `{"offset_minutes":60}`).status() == 200
+    for head in [gus, gil] { expect listed(head, "") == ["07:30 Bo", "08:00 Ada"] }
+
+    expect gus.delete(bo).status() == 204
+    expect listed(gil, "") == ["08:00 Ada"]
+  })
+}
+
+test "when two heads change one call at once, neither change is lost" {
+  with_server(() => {
+    (office, gus) = one_day()
+    _ = post_head(office, "gil", office.get("/heads").int_at("items.0.department_id"))
+    changes = [(copy gus, `{"offset_minutes":60}`), (signed_in("gil"), `{"name":"Ava"}`)]
+    path = "/calls/{post_call(gus, "Ada", 0).text_at("id")}"
+    statuses = simulate(only: [], () => tasks.map(changes, ((head, body)) => {
+      head.patch(path, body).status()
+    }))
+
+    expect statuses == [200, 200] and listed(gus, "") == ["08:00 Ava"]
+  })
+}
+
+test "a department's calls stay when its head is removed, and don't follow that head elsewhere" {
+  with_server(() => {
+    (office, gus) = one_day()
+    path = "/calls/{post_call(gus.with_header("idempotency-key", "k"), "Ada", 0).text_at("id")}"
+    account = office.get("/heads")
+    expect office.delete("/heads/{account.text_at("items.0.id")}").status() == 204
+
+    // The same name and password now belong to the head of another department.
+    _ = post_head(office, "gus", post_department(office, "Camera").int_at("id"))
+    moved = signed_in("gus")
+    expect gus.get(path).status() == 401
+    expect moved.get(path).status() == 404 and listed(moved, "").is_empty()
+    expect post_call(moved.with_header("idempotency-key", "k"), "Bo", 0).text_at("name") == "Bo"
+
+    _ = post_head(office, "gil", account.int_at("items.0.department_id"))
+    expect listed(signed_in("gil"), "") == ["07:00 Ada"]
   })
 }

@@ -5,11 +5,11 @@ import ./sign_in { signed_in }
 
 with scenarios
 
-fn post_department(office: TestClient, name: Str) -> Reply {
+pub fn post_department(office: TestClient, name: Str) -> Reply {
   office.post("/departments", json.object().put("name", name).finish())
 }
 
-fn post_head(office: TestClient, name: Str, department_id: Int) -> Reply {
+pub fn post_head(office: TestClient, name: Str, department_id: Int) -> Reply {
   login = json.object().put("name", name).put("password", "{name}'s password")
   office.post("/heads", login.put("department_id", department_id).finish())
 }

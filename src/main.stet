@@ -56,6 +56,16 @@ claim before access.departments(_) inside http.run_route { not access.Teacher.ad
 claim before access.heads(_) inside http.run_route { not access.Teacher.admit called }
 claim before access.crew_calls(_) inside http.run_route { not access.Teacher.admit called }
 
+// A request only reaches the crew calls of the head who was admitted for it.
+claim before access.crew_calls(head) inside http.run_route {
+  any access.Head.admit returned admitted { identical(admitted, head) }
+}
+
+// Only the office's requests keep the days, the departments and their heads.
+claim before access.editable_days(_) inside http.run_route { access.Office.admit returned _ }
+claim before access.departments(_) inside http.run_route { access.Office.admit returned _ }
+claim before access.heads(_) inside http.run_route { access.Office.admit returned _ }
+
 // Only the settings appoint a teacher.
 claim never uses access.posts except [access.holder, access.appoint]
 claim never uses access.appoint except [sign_in.appoint_from_settings]

@@ -72,6 +72,13 @@ def fill_calls(date):
     gus.send("POST", path, calls[-1], 201)
     assert gus.send("POST", path, calls[0], 409)["code"] == "full"
 
+    # A full department takes no room from another, whose head could count its calls that way.
+    camera = office.send("POST", "/departments", {"name": "Camera"}, 201)
+    office.send("POST", "/heads", {"name": "cam", "password": "cam's password", "department_id": camera["id"]}, 201)
+    cam = Client("cam")
+    cam.send("POST", path, calls[10], 201)
+    assert cam.send("GET", path)["total"] == 1
+
     expected = sorted((hh_mm(420 + call["offset_minutes"]), call["name"]) for call in calls)
     assert [(call["call_time"], call["name"]) for call in gus.pages(f"{path}?limit=200")] == expected
     search = urllib.parse.urlencode({"role": label(3), "location": label(0), "search": label(10)})
