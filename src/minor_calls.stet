@@ -59,12 +59,17 @@ fn Call.view(self, day: Day, wrap: Int?) -> CallView {
 // Returns the calls as the teacher sees them, earliest first. One that has no time comes before the
 // others, since it needs attention.
 fn sheet(day: Day, shoot: [Day], calls: [Call]) -> List<CallView> {
-  // Nobody is left out or added, and each has the time that rest.stet gives them.
+  // Nobody is left out or added. Each has their own details, and the time that rest.stet gives
+  // them.
   claim result.size == calls.size
   claim every call in calls {
     any shown in result {
       shown.id == call.minor.id
+        and shown.name == call.minor.name
+        and shown.role == call.role
+        and shown.location == call.location
         and shown.rest_minutes == call.minor.rest_minutes
+        and shown.planned_offset_minutes == call.planned_offset_minutes
         and shown.call_time == rest.minor_call(
           day,
           rest.last_wrap(day, shoot),
@@ -77,6 +82,42 @@ fn sheet(day: Day, shoot: [Day], calls: [Call]) -> List<CallView> {
   claim every shown in result {
     if shown.call_time is some(time) {
       shown.offset_minutes is some(offset) and time.minutes == day.general_call.minutes + offset
+    } else {
+      shown.offset_minutes is none
+    }
+  }
+
+  // A call never moves without the teacher being warned, and there's no warning for one that
+  // hasn't.
+  claim every shown in result {
+    shown.is_held == not (shown.call_time is some(time) and time.minutes == planned(shown, day))
+  }
+
+  // A call is only held if the planned time isn't allowed, and it never moves earlier.
+  claim every shown in result {
+    shown.is_held == not rest.is_allowed(day, shoot, shown.rest_minutes, planned(shown, day))
+  }
+
+  claim every shown in result {
+    if shown.call_time is some(time) { time.minutes >= planned(shown, day) }
+  }
+
+  // Calls with no time come first, and then the earliest. Ties keep the order that they came in.
+  claim every at in 1..result.size {
+    if result[at - 1].call_time is some(earlier) {
+      result[at].call_time is some(later) and earlier.minutes <= later.minutes
+    }
+  }
+
+  claim every second in 0..result.size {
+    every first in 0..second {
+      if result[first].call_time == result[second].call_time {
+        any j in 0..calls.size {
+          any i in 0..j {
+            calls[i].minor.id == result[first].id and calls[j].minor.id == result[second].id
+          }
+        }
+      }
     }
   }
 
@@ -95,6 +136,10 @@ fn sheet(day: Day, shoot: [Day], calls: [Call]) -> List<CallView> {
   var views = calls.map(call => call.view(day, wrap))
   views.sort_by(view => view.call_time?.minutes else -1)
   views
+}
+
+spec fn planned(shown: CallView, day: Day) -> Int {
+  day.general_call.minutes + shown.planned_offset_minutes
 }
 
 data CallList is Json { day: Day, items: List<CallView> }

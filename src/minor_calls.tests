@@ -53,6 +53,56 @@ test "the teacher sees every minor on the day, in the order of their calls" {
   })
 }
 
+test "the reply and the list show all of a call's details, as they were last set" {
+  with_server(() => {
+    (_, teacher, zoe) = two_days()
+    _ = put_minor_call(teacher, zoe, 0)
+    details = `{"role":"Double","location":"Quarry","offset_minutes":1050}`
+    reply = teacher.put("/days/2027-03-02/minors/{zoe}", details)
+    expect reply.body
+      == `{"id":"`
+        + zoe
+        + `","name":"Zoe","role":"Double","location":"Quarry",`
+        + `"rest_minutes":720,"planned_offset_minutes":1050,"offset_minutes":1050,`
+        + `"call_time":"24:30","is_held":false}`
+    expect teacher.get("/days/2027-03-02/minors").json_at("items") == "[{reply.body}]"
+  })
+}
+
+test "minors who are held to the same time are in the order of their names" {
+  with_server(() => {
+    (office, teacher, zoe) = two_days()
+    _ = put_minor_call(teacher, zoe, 0)
+    for (name, offset) in [("Kit", 90), ("Milo", 30), ("Ann", 60), ("Lea", 180), ("Eve", 120)] {
+      _ = put_minor_call(teacher, post_minor(teacher, name).text_at("id"), offset)
+    }
+
+    _ = put_day(office, "2027-03-01", wrap: "22:00")
+    expect listed(teacher) == [
+      "10:00 Ann, held",
+      "10:00 Eve, held",
+      "10:00 Kit, held",
+      "10:00 Lea",
+      "10:00 Milo, held",
+      "10:00 Zoe, held",
+    ]
+  })
+}
+
+test "a general call may push a minor's call before 00:00 or past 99:59, and the teacher is warned" {
+  with_server(() => {
+    (office, teacher, zoe) = two_days()
+    _ = office.delete("/days/2027-03-01")
+    _ = put_minor_call(teacher, zoe, -420)
+    _ = put_minor_call(teacher, post_minor(teacher, "Milo").text_at("id"), 5579)
+    expect listed(teacher) == ["00:00 Zoe", "99:59 Milo"]
+    expect put_day(office, "2027-03-02", "06:59").status() == 200
+    expect listed(teacher) == ["00:00 Zoe, held", "99:58 Milo"]
+    expect put_day(office, "2027-03-02", "07:01").status() == 200
+    expect listed(teacher) == ["no call Milo, held", "00:01 Zoe"]
+  })
+}
+
 test "a call during the rest is refused, and changes nothing" {
   with_server(() => {
     (_, teacher, zoe) = two_days()

@@ -58,6 +58,14 @@ pub proof fn rest_is_never_cut_short(day: Day, shoot: [Day], rest: RestMinutes, 
   }
 }
 
+// Says that HH:MM can write this time on `day`, and that it leaves the whole rest after every
+// earlier day's wrap.
+pub spec fn is_allowed(day: Day, shoot: [Day], rest: Int, minutes: Int) -> Bool {
+  0 <= minutes < 100 * 60 and every other in shoot {
+    if is_before(other, day) { instant(day, minutes) - wrapped_at(other) >= rest }
+  }
+}
+
 // A time on a day's call sheet, in minutes since 1970 in UTC.
 pub spec fn instant(day: Day, minutes: Int) -> Int {
   day.date.day_number() * 1440 + minutes - day.utc_offset_minutes
