@@ -145,6 +145,15 @@ spec fn planned(shown: CallView, day: Day) -> Int {
 data CallList is Json { day: Day, items: List<CallView> }
 
 fn list_calls(teacher: Teacher, edit tx: Tx, date: Date) -> CallList {
+  // The reply is the sheet of every call that was loaded, for this date's day and those before it.
+  claim if succeeds {
+    (any days.find(_, asked) returned day { asked == date and day == result.day })
+      and any days.before(_, asked) returned shoot {
+        asked == date
+          and any Tx.all<Call> returned calls { result.items == sheet(result.day, shoot, calls) }
+      }
+  }
+
   day = days.find(edit tx, date)
   calls = tx.all<Call>("""
     select * from {access.minor_calls(teacher)} join {access.minors(teacher)} on minor.id = minor_id
@@ -156,6 +165,17 @@ fn list_calls(teacher: Teacher, edit tx: Tx, date: Date) -> CallList {
 data Details is Json { role: Label, location: Label, offset_minutes: Offset }
 
 fn set_call(teacher: Teacher, edit tx: Tx, date: Date, id: Id<Minors>, new: Details) -> CallView {
+  // A call is only saved if its time is allowed.
+  claim before Tx.execute(_, _) { is_found_allowed(date, id, new.offset_minutes) }
+
+  // Once those are loaded, an allowed call is never refused.
+  claim if is_found_allowed(date, id, new.offset_minutes) { succeeds }
+  claim if succeeds {
+    Tx.execute returned _
+      and result.offset_minutes == some(new.offset_minutes)
+      and not result.is_held
+  }
+
   (day, minor) = (days.find(edit tx, date), minors.find(edit tx, teacher, id))
   wanted = day.call_at(new.offset_minutes)
   call = Call {
@@ -175,6 +195,21 @@ fn set_call(teacher: Teacher, edit tx: Tx, date: Date, id: Id<Minors>, new: Deta
       planned_offset_minutes = excluded.planned_offset_minutes
     """)
   view
+}
+
+// Says that the day, the days before it and the minor have been loaded, and that they allow a call
+// at this offset.
+spec fn is_found_allowed(date: Date, id: Id<Minors>, offset: Int) -> Bool {
+  any days.find(_, day_date) returned day {
+    any days.before(_, shoot_date) returned shoot {
+      any minors.find(_, _, minor_id) returned minor {
+        day_date == date
+          and shoot_date == date
+          and minor_id == id
+          and rest.is_allowed(day, shoot, minor.rest_minutes, day.general_call.minutes + offset)
+      }
+    }
+  }
 }
 
 fn still_resting(earliest_offset: Int?) -> error.Error {

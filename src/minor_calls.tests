@@ -13,8 +13,8 @@ pub fn put_minor_call(client: TestClient, id: Str, offset: Int, date: Str = "202
   client.put("/days/{date}/minors/{id}", details.put("offset_minutes", offset).finish())
 }
 
-fn listed(teacher: TestClient) -> List<Text> {
-  json.decode<CallList>(teacher.get("/days/2027-03-02/minors").body).items.map(call => {
+fn listed(teacher: TestClient, date: Str = "2027-03-02") -> List<Text> {
+  json.decode<CallList>(teacher.get("/days/{date}/minors").body).items.map(call => {
     time = call.call_time.map(at => at.text()) else "no call"
     "{time} {call.name}{if call.is_held { ", held" } else { "" }}"
   })
@@ -145,6 +145,86 @@ test "so does an earlier general call, a clock change, a longer rest or a day th
     expect listed(teacher) == ["10:00 Zoe, held"]
     _ = put_day(office, "2027-02-28", wrap: "45:00")
     expect listed(teacher) == ["12:00 Zoe, held"]
+  })
+}
+
+// Checks that a call is refused a minute before `offset`, and is then set and listed at `offset`.
+fn expect_earliest(teacher: TestClient, id: Str, date: Str, offset: Int, line: Str) {
+  refused = put_minor_call(teacher, id, offset - 1, date)
+  expect refused.status() == 409
+  expect refused.text_at("error").ends_with("the earliest offset is {offset}")
+  expect put_minor_call(teacher, id, offset, date).status() == 200
+  expect listed(teacher, date) == [line]
+}
+
+test "a rest runs through days off" {
+  with_server(() => {
+    (office, teacher) = (signed_in("office"), signed_in("teacher"))
+    zoe = post_minor(teacher, "Zoe", 48 * 60).text_at("id")
+    _ = put_day(office, "2027-12-31", wrap: "35:00")
+    _ = put_day(office, "2028-01-03")
+    expect_earliest(teacher, zoe, "2028-01-03", 240, "11:00 Zoe")
+
+    _ = put_day(office, "2027-12-31", wrap: "36:30")
+    expect listed(teacher, "2028-01-03") == ["12:30 Zoe, held"]
+  })
+}
+
+test "a wrap counts from as far back as any can reach, which is 12 days" {
+  with_server(() => {
+    (office, teacher) = (signed_in("office"), signed_in("teacher"))
+    zoe = post_minor(teacher, "Zoe", 7 * 24 * 60).text_at("id")
+    _ = put_day(office, "2027-03-01", wrap: "99:59", utc_offset: -12 * 60)
+    _ = put_day(office, "2027-03-13", utc_offset: 14 * 60)
+    expect_earliest(teacher, zoe, "2027-03-13", -61, "05:59 Zoe")
+  })
+}
+
+test "the latest wrap of several earlier days decides, and the day's own and later ones don't" {
+  with_server(() => {
+    (office, teacher) = (signed_in("office"), signed_in("teacher"))
+    zoe = post_minor(teacher, "Zoe").text_at("id")
+    for date in ["2027-03-03", "2027-03-05", "2027-03-01", "2027-03-04", "2027-03-02"] {
+      _ = put_day(office, date)
+    }
+
+    for date in ["2027-03-04", "2027-03-05"] { _ = put_day(office, date, wrap: "99:59") }
+
+    // Each of these ends at 23:00 on the 3rd.
+    (date, wrap) = each(("2027-03-01", "71:00"), ("2027-03-02", "47:00"), ("2027-03-03", "23:00"))
+    _ = put_day(office, date, wrap: wrap)
+    expect_earliest(teacher, zoe, "2027-03-04", 240, "11:00 Zoe")
+  })
+}
+
+test "a removed day takes its minors' calls with it, and its wrap stops counting" {
+  with_server(() => {
+    (office, teacher, zoe) = two_days()
+    for date in ["2027-03-01", "2027-03-02"] { _ = put_minor_call(teacher, zoe, 0, date) }
+    _ = put_day(office, "2027-02-28", wrap: "44:00")
+    _ = put_day(office, "2027-03-01", wrap: "25:30")
+    expect listed(teacher) == ["13:30 Zoe, held"]
+
+    // The day before that one now decides, until it goes too.
+    expect office.delete("/days/2027-03-01").status() == 204
+    expect teacher.get("/days/2027-03-01/minors").status() == 404
+    expect listed(teacher) == ["08:00 Zoe, held"]
+    expect office.delete("/days/2027-02-28").status() == 204
+    expect listed(teacher) == ["07:00 Zoe"]
+
+    _ = put_day(office, "2027-03-01")
+    expect listed(teacher, "2027-03-01").is_empty()
+    expect teacher.get("/minors").int_at("items.size") == 1
+  })
+}
+
+test "a repeat of a call is refused if the wrap has run late since" {
+  with_server(() => {
+    (office, teacher, zoe) = two_days()
+    retrying = teacher.with_header("idempotency-key", "k")
+    expect put_minor_call(retrying, zoe, 0).text_at("call_time") == "07:00"
+    _ = put_day(office, "2027-03-01", wrap: "22:00")
+    expect put_minor_call(retrying, zoe, 0).text_at("code") == "still_resting"
   })
 }
 
