@@ -44,10 +44,16 @@ data CallView is Json {
 }
 
 fn Call.view(self, day: Day) -> CallView {
+  // Both come from the database, so this is checked on every call.
+  require day.date == @date
   claim succeeds == (0 <= day.general_call.minutes + @details.offset_minutes < 100 * 60)
   claim if succeeds { result.offset_minutes == @details.offset_minutes }
+  claim if succeeds { is_timed_by(result, day) }
   claim if succeeds {
-    result.call_time.minutes == day.general_call.minutes + result.offset_minutes
+    result.id == @id
+      and result.name == @details.name
+      and result.role == @details.role
+      and result.location == @details.location
   }
 
   CallView {
@@ -61,7 +67,20 @@ fn Call.view(self, day: Day) -> CallView {
   }
 }
 
+// Says that `day` is the call's own, and that the call's time is its general call plus the offset.
+spec fn is_timed_by(shown: CallView, day: Day) -> Bool {
+  shown.date == day.date
+    and shown.call_time.minutes == day.general_call.minutes + shown.offset_minutes
+}
+
+// The same, of a day that the handler has loaded.
+spec fn is_timed_by_its_day(shown: CallView) -> Bool {
+  any days.find returned day { is_timed_by(shown, day) }
+}
+
 fn add_call(head: Head, edit tx: Tx, date: Date, new: Details) -> Created<CallView> {
+  claim if succeeds { is_timed_by_its_day(result.value) }
+
   (day, calls) = (days.find(edit tx, date), access.crew_calls(head))
   if row.required(tx.one<Int>("select count(*) from {calls} where date = {date}")) >= max_calls {
     fail error.conflict("a department may have {max_calls} calls on a day", code: "full")
@@ -76,11 +95,15 @@ fn add_call(head: Head, edit tx: Tx, date: Date, new: Details) -> Created<CallVi
 
 // Here and below, another department's call gets 404, as if it didn't exist.
 fn show_call(head: Head, edit tx: Tx, id: Id<CrewCalls>) -> CallView {
+  claim if succeeds { is_timed_by_its_day(result) }
+
   call = error.found(tx.find<Call>(access.crew_calls(head), id))
   call.view(days.find(edit tx, call.date))
 }
 
 fn change_call(head: Head, edit tx: Tx, id: Id<CrewCalls>, patch: http.Patch<Details>) -> CallView {
+  claim if succeeds { is_timed_by_its_day(result) }
+
   calls = access.crew_calls(head)
   before = error.found(tx.find<Call>(calls, id))
   after = Call { ..copy before, details: patch.applied_to(before.details) }
@@ -114,6 +137,14 @@ fn list_calls(
   search: Search,
   paging: owned.Wanted<200>,
 ) -> CallList {
+  claim if succeeds {
+    any days.find(_, asked) returned day { asked == date and day == result.day }
+  }
+
+  claim if succeeds {
+    every shown in result.items { is_timed_by(shown, result.day) }
+  }
+
   (day, calls) = (days.find(edit tx, date), access.crew_calls(head).read_only())
   query = db_query.build("calls", search.filter(date), search.order(), _ => calls_table(calls))
   total = row.required(tx.one<Int>(query.select_count()))

@@ -1,4 +1,5 @@
 import tasks
+import server/db
 import server/scenarios { Reply, TestClient }
 import server/test_db
 import ./days { put_day }
@@ -44,6 +45,39 @@ test "a call follows its offset and the general call, past midnight too" {
   })
 }
 
+test "each route times a call by the general call of its own day" {
+  with_server(() => {
+    (office, gus) = one_day()
+    _ = put_day(office, "2027-03-04", "22:00", "30:00")
+    _ = put_day(office, "2027-03-02", "12:30")
+    for (date, at_first, moved) in [
+      ("2027-03-01", "07:30", "10:00"),
+      ("2027-03-02", "13:00", "15:30"),
+      ("2027-03-04", "22:30", "25:00"),
+    ] {
+      added = post_call(gus, "Ada", 30, date: date)
+      expect added.text_at("date") == date and added.text_at("call_time") == at_first
+
+      path = "/calls/{added.text_at("id")}"
+      changed = gus.patch(path, `{"offset_minutes":180}`)
+      expect changed.text_at("date") == date and changed.text_at("call_time") == moved
+      expect gus.get(path).body == changed.body
+      expect gus.get("/days/{date}/calls").json_at("items") == "[{changed.body}]"
+    }
+  })
+}
+
+test "only a call's own day limits its offset, and only its own calls limit a day" {
+  with_server(() => {
+    (office, gus) = one_day()
+    _ = put_day(office, "2027-03-02", "12:00")
+    expect post_call(gus, "Ada", -720, date: "2027-03-02").text_at("call_time") == "00:00"
+    expect post_call(gus, "Ada", -720).status() == 400
+    expect put_day(office, "2027-03-01", "00:00").status() == 200
+    expect put_day(office, "2027-03-02", "11:59").status() == 409
+  })
+}
+
 test "nobody else can read, change or remove a department's call" {
   with_server(() => {
     (office, gus) = one_day()
@@ -71,6 +105,23 @@ test "a call can't leave 00:00 to 99:59, by its offset or by the general call" {
     expect put_day(office, "2027-03-01", "07:01").status() == 409
     expect gus.get(path).text_at("call_time") == "00:00"
   })
+}
+
+// No route gets this far, since each refuses such an offset itself.
+test "the database refuses an offset that leaves 00:00 to 99:59" {
+  with_server(() => {
+    _ = post_call(one_day().1, "Ada", 0)
+    with db.Pool = db.new_pool(), db.Db = test_db.of_scene() {
+      for offset in [-420, 5579] { expect set_every_offset(offset) succeeds }
+      for offset in [-421, 5580] {
+        expect set_every_offset(offset) fails error.Error { status: 409, .. }
+      }
+    }
+  })
+}
+
+fn set_every_offset(offset: Int) {
+  db.transaction(tx => tx.execute("update crew_call set offset_minutes = {offset}"))
 }
 
 test "a call needs a day, and goes when its day does" {
