@@ -31,5 +31,5 @@
 - A minor has at most one call on a day, and a change to their rest applies to all days, past ones too.
 - Removing a day removes all of its calls, and its wrap no longer counts toward a rest. Removing a minor removes their calls.
 - `role` and `location` match exactly. `search` matches any part of a name, a role or a location, and ignores the case of ASCII letters. Calls at the same time are in the order of their names.
-- A session lasts 30 days.
+- A session ends 30 days after its sign-in, however much it's used. An account has up to 20, and one more ends the one that was used longest ago.
 - A shoot may have 10,000 days and 2,000 minors, and a department 10,000 calls on a day. Past that, the reply is 409 `full`. A crew member's, minor's or department's name, a role or a location has up to 200 characters, and a rest is from a minute to a week.

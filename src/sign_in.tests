@@ -1,6 +1,7 @@
 import json
-import server/scenarios { Reply, TestClient, anonymous, as_user, kill, start }
+import server/scenarios { Reply, TestClient, anonymous, as_user, day, kill, move_clock, start }
 import ./days { put_day }
+import ./departments { new_head }
 import ./main { with_server }
 
 with scenarios
@@ -40,6 +41,39 @@ test "a session outlasts a restart, and ends at a logout" {
     expect office.get("/days").status() == 200
     expect office.post("/logout", "").status() == 204
     expect office.get("/days").status() == 401
+  })
+}
+
+test "a session lasts 30 days, whether or not it's used" {
+  with_server(() => {
+    name = each("office", "teacher", "gus")
+    _ = new_head(signed_in("office"), "gus")
+    (busy, idle) = (signed_in(name), signed_in(name))
+    for _ in 0..29 {
+      move_clock(day)
+      expect busy.get("/days").status() == 200
+    }
+
+    move_clock(day - 1m)
+    for session in [copy busy, copy idle] { expect session.get("/days").status() == 200 }
+    move_clock(2m)
+    for session in [busy, idle] { expect session.get("/days").status() == 401 }
+    expect signed_in(name).get("/days").status() == 200
+  })
+}
+
+test "an account has 20 sessions, and one more ends the one that was used longest ago" {
+  with_server(() => {
+    sessions = List.filled_by(20, _ => {
+      move_clock(1h)
+      signed_in("office")
+    })
+
+    expect sessions[0].get("/days").status() == 200
+    expect signed_in("office").get("/days").status() == 200
+    for at, session in sessions {
+      expect session.get("/days").status() == if at == 1 { 401 } else { 200 }
+    }
   })
 }
 
