@@ -1,11 +1,14 @@
-// These find each route by themselves, including any that's added later.
+// These look for the leaks that the claims in main.stet can't see. The searches and comparisons
+// find each route by themselves, including any that's added later.
+import sql { Sql }
 import server/access_test { Customer }
 import server/request_search
-import server/scenarios { anonymous }
+import server/scenarios { anonymous, checkpoint, set_peer }
+import server/test_db
 import server/two_worlds
 import ./crew_calls { post_call }
 import ./days { put_day }
-import ./departments { new_head }
+import ./departments { new_head, post_department }
 import ./main { with_server }
 import ./minor_calls { put_minor_call }
 import ./minors { post_minor }
@@ -60,6 +63,87 @@ test "nobody but the teacher can tell that a minor is called" {
     _ = put_day(office, "2027-03-01", wrap: "26:00")
     _ = put_day(office, "2027-03-02", "05:00")
     worlds.also_get(["/days/2027-03-02/calls?search=zoe", "/days/2027-03-02/calls?limit=1"])
+  })
+}
+
+test "nobody meets a minor by a name, an idempotency key or a change to the general call" {
+  set_time_limit(5m)
+  two_worlds.run(with_server, worlds => {
+    (office, teacher) = (signed_in("office"), signed_in("teacher"))
+    for date in ["2027-03-01", "2027-03-02"] { _ = put_day(office, date) }
+    gus = new_head(office, "gus")
+    _ = worlds.secretly(owner: teacher, outsiders: [gus, office], () => {
+      zoe = post_minor(teacher.with_header("idempotency-key", "k"), "Zoe")
+      expect put_minor_call(teacher, zoe.text_at("id"), -420, "2027-03-01").status() == 200
+      expect put_minor_call(teacher, zoe.text_at("id"), 5579).status() == 200
+      zoe
+    })
+
+    _ = post_call(gus.with_header("idempotency-key", "k"), "Zoe", 0, "Young lead")
+    _ = post_department(office.with_header("idempotency-key", "k"), "Zoe")
+    for other in [copy gus, copy office] {
+      _ = post_minor(other.with_header("idempotency-key", "k"), "Zoe")
+    }
+
+    // If hers were crew calls, both of these would be refused.
+    _ = put_day(office, "2027-03-01", "06:59")
+    _ = put_day(office, "2027-03-02", "07:01")
+    _ = office.delete("/days/2027-03-01")
+  })
+}
+
+// A proof only sees statements. A key, a rule or a view could still refuse or change someone else's
+// request because of a minor.
+test "in the database, only two cascades tie the minors' tables to anything" {
+  with_server(() => {
+    expect first_column("""
+      select conrelid::regclass || ' ' || pg_get_constraintdef(oid) from pg_constraint
+      where contype = 'f' and (conrelid::regclass || ' ' || confrelid::regclass) like '%minor%'
+      order by 1
+      """)
+      == [
+        "minor_call FOREIGN KEY (date) REFERENCES shoot_day(date) ON DELETE CASCADE",
+        "minor_call FOREIGN KEY (minor_id) REFERENCES minor(id) ON DELETE CASCADE",
+      ]
+
+    expect not code_naming("crew_call").is_empty()
+    expect code_naming("minor").is_empty()
+  })
+}
+
+// Returns the database's own functions, triggers and views that mention a table.
+fn code_naming(table: Str) -> List<Text> {
+  code = first_column("""
+    select prosrc from pg_proc where pronamespace = 'public'::regnamespace
+    union all select pg_get_triggerdef(oid) from pg_trigger where not tgisinternal
+    union all select definition from pg_views where schemaname = 'public'
+    """)
+  code.filter(text => text.contains(table))
+}
+
+fn first_column(query: Sql) -> List<Text> {
+  test_db.rows(query).map(row => row[0] else panic("it's null"))
+}
+
+test "a minor's details go only to the database, even when a request fails" {
+  with_server(() => {
+    (office, teacher) = (signed_in("office"), signed_in("teacher"))
+    for date in ["2027-03-01", "2027-03-02"] { _ = put_day(office, date) }
+    since = checkpoint()
+    zoe = post_minor(teacher, "Zoe Quill").text_at("id")
+    expect put_minor_call(teacher, zoe, 0).status() == 200
+    expect teacher.get("/days/2027-03-02/minors").contains("Zoe Quill")
+    expect put_minor_call(teacher, zoe, -1).status() == 409
+    expect post_minor(teacher, "Zoe Quill", 0).status() == 400
+    expect post_minor(office, "Zoe Quill").status() == 403
+
+    set_peer("sql", :down)
+    expect post_minor(teacher, "Zoe Quill").status() == 503
+    expect put_minor_call(teacher, zoe, 0).status() == 503
+    since.check_places_reached([("a name", "Zoe Quill"), ("a role", "Young lead")], """
+      a name: peer sql
+      a role: peer sql
+      """)
   })
 }
 
