@@ -1,0 +1,269 @@
+// Takes generated steps on the server and on a plain model of a shoot, and compares every list
+// after each. This checks the SQL, which the proofs can't see. The model is written from SPEC.md
+// and NOTES.md, and mustn't call the server's code.
+import json
+import server/scenarios { TestClient }
+import ./crew_calls { post_call }
+import ./days { put_day }
+import ./departments { new_head, post_head }
+import ./main { with_server }
+import ./minor_calls { put_minor_call }
+import ./minors { post_minor }
+import ./sign_in { signed_in }
+
+with scenarios
+
+// There are few of each thing, so that steps often meet.
+table Date | text: Str    | midnight: Int {
+  friday   | "2027-02-26" | 0
+  sunday   | "2027-02-28" | 2 * 1440
+  monday   | "2027-03-01" | 3 * 1440
+  tuesday  | "2027-03-02" | 4 * 1440
+}
+
+table Hours | general_call: Int | wrap: Int {
+  usual     | 7 * 60            | 19 * 60
+  early     | 6 * 60 + 59       | 19 * 60 + 1
+  late      | 7 * 60 + 1        | 25 * 60 + 30
+  night     | 22 * 60           | 33 * 60
+  endless   | 0                 | 99 * 60 + 59
+}
+
+table Zone | ahead: Int {
+  utc      | 0
+  summer   | 60
+  west     | -480
+}
+
+table Offset | minutes: Int {
+  on_time    | 0
+  later      | 390
+  evening    | 900
+  first      | -420
+  last       | 5579
+}
+
+table Rest | minutes: Int {
+  night    | 12 * 60
+  minute   | 1
+  weekend  | 48 * 60
+  week     | 7 * 1440
+}
+
+table Head | department: Str {
+  gus      | "Grip"
+  gil      | "Grip"
+  cam      | "Camera"
+}
+
+type Crew = ada | bo
+type Minor = kit | zoe
+
+// Picks one of all departments' calls.
+type Pick = Int where 0 <= it < 12
+
+type Step =
+  | set_day(Date, Hours, Zone)
+  | remove_day(Date)
+  | add_call(Head, Date, Crew, Offset)
+  | move_call(Head, Pick, Offset)
+  | remove_call(Head, Pick)
+  | call_minor(Minor, Date, Offset)
+  | cancel_minor(Minor, Date)
+  | set_rest(Minor, Rest)
+  | replace_minor(Minor)
+
+type Steps = List<Step> where it.size <= 12
+
+data Day { hours: Hours, zone: Zone }
+data CrewCall { id: Text, department: Text, date: Date, who: Crew, offset: Int }
+data OnRoll { id: Text, rest: Int }
+
+type Shoot {
+  office: TestClient,
+  teacher: TestClient,
+  heads: List<TestClient>,
+  days: Map<Date, Day> = Map(),
+  crew_calls: List<CrewCall> = [],
+  roll: Map<Minor, OnRoll> = Map(),
+  minor_offsets: Map<(Date, Minor), Int> = Map(),
+}
+
+fn fits(minutes: Int) -> Bool { 0 <= minutes <= 99 * 60 + 59 }
+fn hh_mm(minutes: Int) -> Text { "{(minutes / 60).zero_pad(2)}:{(minutes % 60).zero_pad(2)}" }
+
+// Tries each minute in turn, starting at `planned`, until the minor has rested.
+fn Shoot.first_rested(self, minor: Minor, date: Date, planned: Int) -> Int? {
+  for minutes in max(planned, 0)..100 * 60 {
+    now = date.midnight + minutes - @days[date].zone.ahead
+    is_rested = @days.all((other, day) => {
+      other.midnight >= date.midnight
+        or now - (other.midnight + day.hours.wrap - day.zone.ahead) >= @roll[minor].rest
+    })
+
+    if is_rested { return minutes }
+  }
+
+  none
+}
+
+// Sends the step, checks its status, and makes the same change to the model.
+fn Shoot.take_step(edit self, step: Step) {
+  match step {
+    :set_day(date, hours, zone) => {
+      reply = put_day(@office, date.text, hh_mm(hours.general_call), hh_mm(hours.wrap), zone.ahead)
+      all_fit = @crew_calls.all(call => call.date != date or fits(hours.general_call + call.offset))
+      expect reply.status() == if all_fit { 200 } else { 409 }
+      if all_fit { @days[date] = Day { hours, zone } }
+    }
+    :remove_day(date) => {
+      expect @office.delete("/days/{date.text}").status() == if @days.has(date) { 204 } else { 404 }
+      _ = @days.swap_remove(date)
+      @crew_calls.retain(call => call.date != date)
+      @minor_offsets.retain((key, _) => key.0 != date)
+    }
+    :add_call(head, date, who, offset) => {
+      reply = post_call(@heads[Int(head)], who.name, offset.minutes, date: date.text)
+      expect reply.status() == (@refusal(date, offset) else 201)
+      if reply.status() != 201 { return }
+      id = reply.text_at("id")
+      @crew_calls.push(CrewCall {
+        id,
+        department: head.department,
+        date,
+        who,
+        offset: offset.minutes,
+      })
+    }
+    :move_call(head, pick, offset) => if not @crew_calls.is_empty() {
+      at = pick % @crew_calls.size
+      call = @crew_calls[at]
+      body = json.object().put("offset_minutes", offset.minutes).finish()
+      status = if call.department == head.department {
+        @refusal(call.date, offset) else 200
+      } else {
+        404
+      }
+
+      expect @heads[Int(head)].patch("/calls/{call.id}", body).status() == status
+      if status == 200 { @crew_calls[at].offset = offset.minutes }
+    }
+    :remove_call(head, pick) => if not @crew_calls.is_empty() {
+      at = pick % @crew_calls.size
+      status = if @crew_calls[at].department == head.department { 204 } else { 404 }
+      expect @heads[Int(head)].delete("/calls/{@crew_calls[at].id}").status() == status
+      if status == 204 { _ = @crew_calls.remove(at) }
+    }
+    :call_minor(minor, date, offset) => {
+      status = @refusal(date, offset) else if @is_rested(minor, date, offset) { 200 } else { 409 }
+      expect put_minor_call(@teacher, @roll[minor].id, offset.minutes, date.text).status() == status
+      if status == 200 { @minor_offsets[(date, minor)] = offset.minutes }
+    }
+    :cancel_minor(minor, date) => {
+      status = if @minor_offsets.swap_remove((date, minor)) is none { 404 } else { 204 }
+      expect @teacher.delete("/days/{date.text}/minors/{@roll[minor].id}").status() == status
+    }
+    :set_rest(minor, rest) => {
+      body = json.object().put("rest_minutes", rest.minutes).finish()
+      expect @teacher.patch("/minors/{@roll[minor].id}", body).status() == 200
+      @roll[minor].rest = rest.minutes
+    }
+    :replace_minor(minor) => {
+      if @roll.get(minor) is some(known) {
+        expect @teacher.delete("/minors/{known.id}").status() == 204
+      }
+
+      @minor_offsets.retain((key, _) => key.1 != minor)
+      @roll[minor] = OnRoll { id: post_minor(@teacher, minor.name, 600).text_at("id"), rest: 600 }
+    }
+  }
+}
+
+// Returns the status that refuses anyone's call at this offset, if there is one.
+fn Shoot.refusal(self, date: Date, offset: Offset) -> Int? {
+  day = @days.get(date) else return 404
+  if fits(day.hours.general_call + offset.minutes) { none } else { 400 }
+}
+
+fn Shoot.is_rested(self, minor: Minor, date: Date, offset: Offset) -> Bool {
+  planned = @days[date].hours.general_call + offset.minutes
+  @first_rested(minor, date, planned) == some(planned)
+}
+
+// Each line starts with its time and then its name, so sorting them gives the spec's order.
+fn Shoot.crew_lines(self, head: Head, date: Date) -> List<Text> {
+  calls = @crew_calls.filter(call => call.department == head.department and call.date == date)
+  general_call = @days[date].hours.general_call
+  calls.map(call => "{hh_mm(general_call + call.offset)} {call.who.name}").sorted()
+}
+
+// "--:--" stands for no time, and sorts first.
+fn Shoot.minor_lines(self, date: Date) -> List<Text> {
+  lines = Minor.all.filter_map(minor => {
+    planned = @days[date].hours.general_call + try @minor_offsets.get((date, minor))
+    minutes = @first_rested(minor, date, planned)
+    "{minutes.map(at => hh_mm(at)) else "--:--"} {minor.name} {minutes != some(planned)}"
+  })
+
+  lines.sorted()
+}
+
+data Listed is json.Json { name: Text, call_time: Text?, is_held: Bool? }
+data Listing is json.Json { items: List<Listed>, total: Int? }
+
+fn Shoot.expect_same_lists(self, date: Date) {
+  for head in [Head.gil, :cam] {
+    reply = @heads[Int(head)].get("/days/{date.text}/calls")
+    if not @days.has(date) {
+      expect reply.status() == 404
+      continue
+    }
+
+    list = json.decode<Listing>(reply.body)
+    expect list.items.map(item => "{item.call_time else "--:--"} {item.name}")
+      == @crew_lines(head, date)
+    expect list.total == some(list.items.size)
+  }
+
+  reply = @teacher.get("/days/{date.text}/minors")
+  if not @days.has(date) {
+    expect reply.status() == 404
+    return
+  }
+
+  lines = json.decode<Listing>(reply.body).items.map(item => {
+    "{item.call_time else "--:--"} {item.name} {item.is_held else panic("no is_held")}"
+  })
+
+  expect lines == @minor_lines(date)
+}
+
+// Everyone is called on every day, so that even one step has something to break.
+fn busy_shoot() -> Shoot {
+  office = signed_in("office")
+  gus = new_head(office, "gus")
+  _ = post_head(office, "gil", office.get("/heads").int_at("items.0.department_id"))
+  heads: List<TestClient> = [gus, signed_in("gil"), new_head(office, "cam")]
+  var shoot = Shoot { office, teacher: signed_in("teacher"), heads }
+  for minor in Minor.all { shoot.take_step(:replace_minor(minor)) }
+  for date in Date.all {
+    shoot.take_step(:set_day(date, :usual, :utc))
+    shoot.take_step(:add_call(:gus, date, :bo, :on_time))
+    shoot.take_step(:add_call(:cam, date, :ada, :later))
+    shoot.take_step(:call_minor(:zoe, date, :on_time))
+    shoot.take_step(:call_minor(:kit, date, :later))
+  }
+
+  shoot
+}
+
+test "the server agrees with a plain model of a shoot" (steps: Steps) {
+  set_time_limit(5m)
+  with_server(() => {
+    var shoot = busy_shoot()
+    for step in steps {
+      shoot.take_step(step)
+      for date in Date.all { shoot.expect_same_lists(date) }
+    }
+  })
+}
