@@ -21,6 +21,8 @@ pub fn post_call(
   head.post("/days/{date}/calls", details.put("offset_minutes", offset).finish())
 }
 
+const no_such_id = "00000000-0000-4000-8000-000000000000"
+
 // Returns the office and a head, on a shoot whose general call on 2027-03-01 is 07:00.
 fn one_day() -> (TestClient, TestClient) {
   office = signed_in("office")
@@ -86,6 +88,16 @@ test "nobody else can read, change or remove a department's call" {
       expect other.get(path).status() == status
       expect other.patch(path, `{"offset_minutes":5}`).status() == status
       expect other.delete(path).status() == status
+    }
+
+    teacher = signed_in("teacher")
+    for asked in [
+      copy path,
+      "/calls/{no_such_id}",
+      "/days/2027-03-01/calls",
+      "/days/2027-03-09/calls",
+    ] {
+      for other in [copy office, copy teacher] { expect other.get(asked).status() == 403 }
     }
 
     expect gus.patch(path, `{"department_id":2}`).status() == 400
@@ -195,6 +207,11 @@ test "a head filters, searches, sorts and pages their own crew's calls on one da
     expect listed(gus, "") == ["05:30 Bo", "07:00 Ada", "07:00 Cy", "25:30 Dee"]
     expect listed(gus, "sort=-call_time") == ["25:30 Dee", "07:00 Ada", "07:00 Cy", "05:30 Bo"]
     expect listed(gus, "role=Grip") == ["05:30 Bo", "07:00 Cy"]
+    for query in ["role=grip", "location=quarry", "location=Stage", "search=_"] {
+      expect listed(gus, query).is_empty()
+    }
+
+    expect listed(gus, "search=rigg") == ["25:30 Dee"]
     expect listed(gus, "location=Quarry") == ["07:00 Cy", "25:30 Dee"]
     expect listed(gus, "role=Grip&location=Quarry") == ["07:00 Cy"]
     expect listed(gus, "search=ADA") == ["07:00 Ada"]
@@ -211,6 +228,17 @@ test "a head filters, searches, sorts and pages their own crew's calls on one da
     expect gus.get("/days/2027-03-01/calls?sort=department_id").text_at("field") == "sort"
     expect gus.get("/days/2027-03-09/calls").status() == 404
     expect office.get("/days/2027-03-01/calls").status() == 403
+  })
+}
+
+test "a name, a role or a location has up to 200 characters" {
+  with_server(() => {
+    gus = one_day().1
+    (longest, too_long) = ("é".repeat(200), "é".repeat(201))
+    expect post_call(gus, longest, 0, longest, longest).status() == 201
+    expect post_call(gus, too_long, 0).text_at("field") == "name"
+    expect post_call(gus, "Ada", 0, too_long).text_at("field") == "role"
+    expect post_call(gus, "Ada", 0, "Grip", too_long).text_at("field") == "location"
   })
 }
 

@@ -44,3 +44,11 @@ test "a day's times have to make sense" {
     expect office.get("/days").int_at("items.size") == 0
   })
 }
+
+test "a wrap may be at the general call, and not a minute before" {
+  with_server(() => {
+    office = signed_in("office")
+    expect put_day(office, "2027-03-01", "07:00", "06:59").text_at("code") == "wrap_before_call"
+    expect put_day(office, "2027-03-01", "07:00", "07:00").status() == 200
+  })
+}

@@ -180,6 +180,19 @@ test "a wrap counts from as far back as any can reach, which is 12 days" {
   })
 }
 
+test "a rest holds at each end of the calendar" {
+  with_server(() => {
+    (office, teacher) = (signed_in("office"), signed_in("teacher"))
+    zoe = post_minor(teacher, "Zoe").text_at("id")
+    expect put_day(office, "0000-12-31").status() == 400  // Postgres has no year 0.
+    for (before, date) in [("0001-01-01", "0001-01-02"), ("9999-12-30", "9999-12-31")] {
+      expect put_day(office, before, wrap: "23:00").text_at("date") == before
+      expect put_day(office, date).text_at("date") == date
+      expect_earliest(teacher, zoe, date, 240, "11:00 Zoe")
+    }
+  })
+}
+
 test "the latest wrap of several earlier days decides, and the day's own and later ones don't" {
   with_server(() => {
     (office, teacher) = (signed_in("office"), signed_in("teacher"))

@@ -18,6 +18,8 @@ test "the teacher keeps the roll of minors, each with a rest" {
     path = "/minors/{post_minor(teacher, "Zoe").text_at("id")}"
     expect post_minor(teacher, "Milo").status() == 201
     expect post_minor(teacher, "Kit", 0).text_at("field") == "rest_minutes"
+    expect post_minor(teacher, "Kit", 7 * 24 * 60 + 1).text_at("field") == "rest_minutes"
+    expect teacher.patch(path, `{"rest_minutes":0}`).text_at("field") == "rest_minutes"
     expect teacher.post("/minors", `{"name":"Kit"}`).status() == 400
     expect teacher.patch(path, `{"rest_minutes":840}`).status() == 200
 
