@@ -176,6 +176,14 @@ fn set_call(teacher: Teacher, edit tx: Tx, date: Date, id: Id<Minors>, new: Deta
       and not result.is_held
   }
 
+  claim if succeeds {
+    any days.find(_, asked) returned day {
+      asked == date
+        and result.call_time is some(time)
+        and time.minutes == day.general_call.minutes + new.offset_minutes
+    }
+  }
+
   (day, minor) = (days.find(edit tx, date), minors.find(edit tx, teacher, id))
   wanted = day.call_at(new.offset_minutes)
   call = Call {
