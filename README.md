@@ -64,19 +64,46 @@ The teacher can't set a call that falls in the minor's rest. If a later change w
 
 ## What's proved, and what's tested
 
+A proof sees which tables a request reaches and what it does with the rows that it gets. It doesn't see what a statement does in Postgres, so each proof below stops there.
+
+### Who reaches which rows
+
+Proved for every route, including any that's added later (src/main.stet and src/access.stet):
+
+- A request only reaches the minors' tables once its caller has been found to be the set teacher. Whoever is found to be the teacher is let in, and only the server's settings appoint one.
+- The teacher's requests can't write to the days, the departments, the heads or the crew calls, so they can't copy a minor into those.
+- A head's request only reaches crew calls through a filter on one department, and only after the library has accepted the caller as a head of that department. That goes for searches, counts and pages too.
+- Only the office's requests write to the tables of days, departments and heads.
+
+These trust the server library to identify the caller, to apply that filter, and to refuse a statement that names a table directly. Looking up who holds the teacher's post or the office's is only tested.
+
+They don't prove that no reply depends on a minor or on another department, since the database's own keys and rules, or a stored reply, could still tell. That's only tested:
+
+- One test tries every route as another department's head. Another compares a head's replies with and without another department's call.
+- Two compare the replies to other callers with and without a minor, even where a name or an idempotency key is the same as the minor's.
+- No key, rule or view in the database involves the minors' tables, apart from the two that remove a minor's calls. A minor's name doesn't reach the log.
+
+Nothing checks whether the time that a reply takes gives anything away.
+
+### Call times
+
 Proved, for all inputs:
 
 - Every time from 00:00 to 99:59 is written as HH:MM and reads back as the same minutes. No other text is read as a time.
-- A call's time is its day's general call plus the offset that's shown with it.
-- A minor's call is never before the end of their rest after any earlier day's wrap. It's at the planned time if that's allowed, and otherwise at the first minute that is. It has no time only if that would be after 99:59.
-- The teacher's list has every minor whose call was loaded for it.
+- In each reply, a call's time is the general call of the day that was loaded for it, plus the offset that's shown with it.
+- A minor's call is never before the end of their rest after the wrap of any earlier day that was loaded. It's at the planned time if that's allowed, and otherwise at the first minute that is. It has no time only if that would be after 99:59.
+- The teacher's list has every minor whose call was loaded for it, and nobody else, each with their own name, role, location, rest and planned offset.
+- `is_held` is true exactly when a call isn't at its planned time.
+- Calls with no time come first on that list, and then the earliest. Those at the same time stay in the order that they were loaded in.
+- The teacher's route only saves a call if its time is allowed. Once it has loaded the days and the minor, it doesn't refuse one that is.
 
-Those proofs start from the rows that were loaded. Finding the right day, the earlier days and the day's minors in the database is only tested, and so is the JSON around the times.
+Finding the right day, all of the earlier days and the day's minors in the order of their names is only tested. So are the values that get saved, and the JSON around the times. The tests have days off, several earlier days, changes of clocks and removed days, and src/model.tests compares the server with a plain model over generated steps.
 
-Only tested:
+Checked at run time:
 
-- A head's calls, searches, counts and pages have only their own crew. One test tries every route as another department's head, and another compares a head's replies with and without another department's call.
-- Nobody but the teacher can tell that there's a minor. The same comparison is made for a head, the office and a stranger. It doesn't compare how long replies take.
-- Filters, order, sign-in, retries, changes that are made at the same moment, and the built server at each of its quotas.
+- A crew call is only shown with the day of its own date. With any other, the request would fail.
+- The database refuses any change that would put a crew call before 00:00 or after 99:59.
 
-Checked at run time: the database refuses any change that would put a crew call before 00:00 or after 99:59.
+### Everything else
+
+Only tested: a head's filters and order, heads who share a department, what goes when a day, a minor or a head is removed, sign-in and the end of a session, retries, changes that are made at the same moment, and the built server at each of its quotas.
