@@ -76,3 +76,13 @@ test "an account that the office made can't become the teacher's by having the n
     expect tutor.get("/minors").status() == 403
   })
 }
+
+test "a substitute doesn't keep the roll when the settings name the first teacher again" {
+  with_server(() => {
+    _ = post_minor(signed_in("teacher"), "Zoe")
+    start(["TEACHER_NAME=tutor", "TEACHER_PASSWORD=tutor's password"])
+    tutor = signed_in("tutor")
+    start(["TEACHER_NAME=teacher", "TEACHER_PASSWORD=teacher's password"])
+    expect not tutor.get("/minors").contains("Zoe")
+  })
+}
