@@ -22,6 +22,7 @@
 
 - The service doesn't know anyone's age. A minor is whoever is on the teacher's roll, so a head mustn't enter one as crew.
 - The office and the teacher can't read crew calls. But the office makes heads' accounts, so it could make one for itself. It can't make or remove the teacher's.
+- If `OFFICE_NAME` or `TEACHER_NAME` isn't set, that post stays as it is, even if nobody holds it.
 - A head has one department, and a department may have several heads. Its calls stay when a head is removed. A head who loses their password is removed and added again.
 - Another department's call gets 404. A route for another kind of caller gets 403, whether or not its row exists.
 - A wrap can't be before its day's general call.

@@ -14,7 +14,7 @@ Build it with `stet build`, and give it a Postgres database, version 14 or later
     export TEACHER_NAME=teacher TEACHER_PASSWORD='the teacher password'
     DATABASE_URL=postgres://localhost/calls tmp/main
 
-Whoever knows the teacher's password can see the minors, so have the teacher change it. To replace either account, or a lost password, restart with a new name. The old account then ends.
+Whoever knows the teacher's password can see the minors, so have the teacher change it. To replace either account, or a lost password, restart with a new name. The old account then ends. If that name is in use, or has held either post before, or the password is missing or too weak, the server doesn't start. So give every copy of the server the new name.
 
 This sets up two days, a grip and a minor. It needs curl 7.82 or later.
 
@@ -106,4 +106,4 @@ Checked at run time:
 
 ### Everything else
 
-Only tested: a head's filters and order, heads who share a department, what goes when a day, a minor or a head is removed, sign-in and the end of a session, retries, changes that are made at the same moment, and the built server at each of its quotas.
+Only tested: a head's filters and order, heads who share a department, what goes when a day, a minor or a head is removed, sign-in and the end of a session, that a running server's office and teacher are those that its settings name, retries, changes that are made at the same moment, and the built server at each of its quotas.

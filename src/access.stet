@@ -39,7 +39,7 @@ pub fn appoint(edit tx: Tx, member: NewMember, post: Post) {
   tx.execute("insert into {posts()} (title, member_id) values ({post}, {member.id})")
 }
 
-fn holder(edit tx: Tx, post: Post) -> Text? {
+pub fn holder(edit tx: Tx, post: Post) -> Text? {
   tx.one<Text>("select member_id from {posts()} where title = {post}")
 }
 

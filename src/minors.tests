@@ -1,4 +1,4 @@
-import server/scenarios { Reply, TestClient, anonymous, kill, start }
+import server/scenarios { Reply, TestClient, anonymous, checkpoint, kill, start }
 import server/test_db
 import ./crew_calls { post_call }
 import ./days { put_day }
@@ -72,7 +72,11 @@ test "an account that the office made can't become the teacher's by having the n
   with_server(() => {
     tutor = new_head(signed_in("office"), "tutor")
     kill()
+    since = checkpoint()
     start(["TEACHER_NAME=tutor", "TEACHER_PASSWORD=tutor's password"])
+    expect since.exit_codes() == [2]
+
+    start(["TEACHER_NAME=teacher"])
     expect tutor.get("/minors").status() == 403
   })
 }
@@ -82,7 +86,13 @@ test "a substitute doesn't keep the roll when the settings name the first teache
     _ = post_minor(signed_in("teacher"), "Zoe")
     start(["TEACHER_NAME=tutor", "TEACHER_PASSWORD=tutor's password"])
     tutor = signed_in("tutor")
+    kill()
+    since = checkpoint()
     start(["TEACHER_NAME=teacher", "TEACHER_PASSWORD=teacher's password"])
-    expect not tutor.get("/minors").contains("Zoe")
+    expect since.exit_codes() == [2]
+
+    start(["TEACHER_NAME=returned", "TEACHER_PASSWORD=returned's password"])
+    expect tutor.get("/minors").status() == 401
+    expect signed_in("returned").get("/minors").contains("Zoe")
   })
 }

@@ -1,10 +1,13 @@
 // Signing in, and the accounts that the server's settings create.
 import json { Json }
+import settings
 import server/account { Password }
+import server/db
 import server/http { Anyone, NoLimit, Request, Response, SignedIn }
 import server/members
+import server/members_sql
 import server/verbs { Verbs }
-import ./access
+import ./access { Post }
 import ./database { accounts }
 
 pub fn add_routes(edit router: http.Router<Text>) {
@@ -17,23 +20,30 @@ pub fn add_routes(edit router: http.Router<Text>) {
   })
 }
 
-// Each name is used once, so a restart changes nothing, and a new name takes the post over.
+// If a route could make a teacher, the office could make itself one and see the minors.
 pub fn appoint_from_settings() {
+  appoint_named(:office, "OFFICE_NAME", "OFFICE_PASSWORD")
+  appoint_named(:teacher, "TEACHER_NAME", "TEACHER_PASSWORD")
+}
+
+// Each name is used once, so a restart changes nothing, and a new name takes the post over. Fails
+// if the name is set and someone else still holds the post, or nobody does.
+fn appoint_named(post: Post, name_variable: Literal, password_variable: Literal) {
   members.add_admin_from_env_with(
-    "OFFICE_NAME",
-    "OFFICE_PASSWORD",
+    name_variable,
+    password_variable,
     accounts,
     access.post_role,
-    (tx, member) => access.appoint(edit tx, member, :office),
+    (tx, member) => access.appoint(edit tx, member, post),
   )
 
-  // If a route could make a teacher, the office could make itself one and see the minors.
-  members.add_admin_from_env_with(
-    "TEACHER_NAME",
-    "TEACHER_PASSWORD",
-    accounts,
-    access.post_role,
-    (tx, member) => access.appoint(edit tx, member, :teacher),
+  // The library carries on if it can't add them.
+  name = settings.text(name_variable) else return
+  holder = db.snapshot(tx => access.holder(edit tx, post))
+  if members_sql.by_name(name) is some(named) and holder == some(copy named.id) { return }
+  fail settings.invalid(
+    name_variable,
+    "nobody was appointed. Give the holder's name, or an unused one with a valid password",
   )
 }
 
