@@ -1,3 +1,4 @@
+import codec
 import server/scenarios { Reply, TestClient, anonymous, checkpoint, kill, start }
 import server/test_db
 import ./crew_calls { post_call }
@@ -94,5 +95,16 @@ test "a substitute doesn't keep the roll when the settings name the first teache
     start(["TEACHER_NAME=returned", "TEACHER_PASSWORD=returned's password"])
     expect tutor.get("/minors").status() == 401
     expect signed_in("returned").get("/minors").contains("Zoe")
+  })
+}
+
+test "the teacher reads a long roll without putting a minor's name in a URL" {
+  with_server(() => {
+    teacher = signed_in("teacher")
+    for n in 0..201 { _ = post_minor(teacher, "Zoe Quill {n}") }
+    roll = teacher.get("/minors")
+    next = json.parse(roll.body).at("next").opt_text() else ""
+    expect not (codec.from_base64(next) else panic("not base64")).contains("Zoe Quill")
+    expect roll.int_at("items.size") == 201
   })
 }
