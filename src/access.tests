@@ -1,9 +1,10 @@
 // These look for the leaks that the claims in main.stet can't see. The searches and comparisons
 // find each route by themselves, including any that's added later.
+import json
 import sql { Sql }
 import server/access_test { Customer }
 import server/request_search
-import server/scenarios { anonymous, checkpoint, set_peer }
+import server/scenarios { anonymous, checkpoint, fill_in_path, served_routes, set_peer }
 import server/test_db
 import server/two_worlds
 import ./crew_calls { post_call }
@@ -144,6 +145,26 @@ test "a minor's details go only to the database, even when a request fails" {
       a name: peer sql
       a role: peer sql
       """)
+  })
+}
+
+// A page's cursor has its last row's sort keys, and comes back in a URL, which a proxy may log.
+test "a route that shows minors shows them all at once, with no cursor" {
+  with_server(() => {
+    (office, teacher) = (signed_in("office"), signed_in("teacher"))
+    _ = put_day(office, "2027-03-02")
+    for name in ["Zoe Quill", "Kit Quill"] {
+      _ = put_minor_call(teacher, post_minor(teacher, name).text_at("id"), 0)
+    }
+
+    reads = served_routes().filter(((method, _)) => method == "GET")
+    paths = reads.flat_map(((_, pattern)) => fill_in_path(pattern, ["2027-03-02"]))
+    lists = paths.map(path => teacher.get("{path}?limit=1")).filter(list => list.contains("Quill"))
+    expect lists.size >= 2
+    for list in lists {
+      expect json.parse(list.body).at("next").opt_text() is none
+      expect list.contains("Zoe Quill") and list.contains("Kit Quill")
+    }
   })
 }
 
