@@ -52,7 +52,7 @@ This sets up two days, a grip and a minor. It needs curl 7.82 or later.
 | Head | `GET /days/:date/calls` | `?role=`, `location=`, `search=`, and `sort=call_time` or `-call_time`. The reply has the `total` of all pages |
 | | `POST /days/:date/calls` | `name`, `role`, `location`, `offset_minutes` |
 | | `GET`, `PATCH`, `DELETE /calls/:id` | Any of those |
-| Teacher | `GET`, `POST /minors`, `PATCH`, `DELETE /minors/:id` | `name`, `rest_minutes` |
+| Teacher | `GET`, `POST /minors`, `PATCH`, `DELETE /minors/:id` | `name`, `rest_minutes`. The roll comes all at once |
 | | `GET /days/:date/minors` | The reply has all of that day's minors at once |
 | | `PUT`, `DELETE /days/:date/minors/:id` | `role`, `location`, `offset_minutes` |
 
@@ -81,7 +81,7 @@ They don't prove that no reply depends on a minor or on another department, sinc
 
 - One test tries every route as another department's head. Another compares a head's replies with and without another department's call.
 - Two compare the replies to other callers with and without a minor, even where a name or an idempotency key is the same as the minor's.
-- No key, rule or view in the database involves the minors' tables, apart from the two that remove a minor's calls. A minor's name doesn't reach the log.
+- No key, rule or view in the database involves the minors' tables, apart from the two that remove a minor's calls. A minor's name doesn't reach the log, and no list of minors has a cursor that could put one in a URL.
 
 Nothing checks whether the time that a reply takes gives anything away.
 

@@ -2,9 +2,8 @@
 import error
 import json { Json }
 import sql { Row }
-import server/db { Page, Tx }
+import server/db { Tx }
 import server/http { Created }
-import server/owned
 import server/row
 import server/row_ids { Id }
 import server/verbs { Verbs }
@@ -12,7 +11,7 @@ import ./access { Minors, Teacher }
 import ./label { Label }
 import ./rest { RestMinutes }
 
-// A day's minors come in one reply, so this limits its size too.
+// The roll comes in one reply, and so do a day's minors, so this limits their sizes too.
 const max_minors = 2_000
 
 pub fn add_routes(edit router: http.Router<Text>) {
@@ -32,8 +31,11 @@ pub fn find(edit tx: Tx, teacher: Teacher, id: Id<Minors>) -> Minor {
   error.found(tx.find<Minor>(access.minors(teacher), id))
 }
 
-fn list_minors(teacher: Teacher, edit tx: Tx, paging: owned.Wanted<200>) -> Page<Minor> {
-  tx.page<Minor>(access.minors(teacher), "name, id", paging.page())
+data Roll is Json { items: List<Minor> }
+
+// It has no pages, since a cursor would put a minor's name in a URL, which a proxy may log.
+fn list_minors(teacher: Teacher, edit tx: Tx) -> Roll {
+  Roll { items: tx.all<Minor>("select * from {access.minors(teacher)} order by name, id") }
 }
 
 fn add_minor(teacher: Teacher, edit tx: Tx, new: Details) -> Created<Minor> {

@@ -92,7 +92,7 @@ def fill_minors(day_before, date):
         call = {"role": label(n), "location": label(n), "offset_minutes": 0}
         teacher.send("PUT", f"/days/{date}/minors/{minor['id']}", call)
     assert teacher.send("POST", "/minors", {"name": "Zoe", "rest_minutes": 720}, 409)["code"] == "full"
-    assert len(teacher.pages("/minors?limit=200")) == MINORS
+    assert [minor["name"] for minor in teacher.send("GET", "/minors")["items"]] == [label(n) for n in range(MINORS)]
 
     late = {"general_call": "07:00", "wrap": "25:00", "utc_offset_minutes": 0}
     Client("office").send("PUT", f"/days/{day_before}", late)
