@@ -71,11 +71,12 @@ A proof sees which tables a request reaches and what it does with the rows that 
 Proved for every route, including any that's added later (src/main.stet and src/access.stet):
 
 - A request only reaches the minors' tables once its caller has been found to be the set teacher. Whoever is found to be the teacher is let in, and only the server's settings appoint one.
+- Only appointing someone gets the library's permission to edit any account. A route has its caller's own, at most.
 - The teacher's requests can't write to the days, the departments, the heads or the crew calls, so they can't copy a minor into those.
 - A head's request only reaches crew calls through a filter on one department, and only after the library has accepted the caller as a head of that department. That goes for searches, counts and pages too.
 - Only the office's requests write to the tables of days, departments and heads.
 
-These trust the server library to identify the caller, to apply that filter, and to refuse a statement that names a table directly. Looking up who holds the teacher's post or the office's is only tested.
+These trust the server library to identify the caller, to apply that filter, and to refuse a statement that names a table directly. Looking up who holds the teacher's post or the office's is only tested. That the office's own permission stops short of the teacher's account rests on their having one role, which no claim states.
 
 They don't prove that no reply depends on a minor or on another department, since the database's own keys and rules, or a stored reply, could still tell. That's only tested:
 

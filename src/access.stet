@@ -28,7 +28,12 @@ pub const post_role: Int = 1
 type Posts {}
 Posts is tables.Shared { name = "post" }
 
-fn posts() -> sql.Writable<Posts, sql.Everyone> { Posts.rows() }
+fn posts() -> sql.Writable<Posts, sql.Everyone> {
+  // The office's requests reach this too, so it brings in no minors, as it might for a subquery.
+  claim tables.Shared.rows<Minors> never called and tables.Shared.rows<MinorCalls> never called
+
+  Posts.rows()
+}
 
 // Whoever held the post before loses their account.
 pub fn appoint(edit tx: Tx, member: NewMember, post: Post) {

@@ -9,6 +9,7 @@ import system
 import server/config
 import server/db { Db }
 import server/http
+import server/members
 import server/members_sql
 import server/session
 import server/session_sql
@@ -69,6 +70,10 @@ claim before access.heads(_) inside http.run_route { access.Office.admit returne
 // Only the settings appoint a teacher.
 claim never uses access.posts except [access.holder, access.appoint]
 claim never uses access.appoint except [sign_in.appoint_from_settings]
+
+// Nothing else gets a permission that covers every account. With one, a route that resets a head's
+// password could reset the teacher's.
+claim never uses members.allowed_by_app except [access.appoint]
 
 fn add_routes(edit router: http.Router<Text>) {
   sign_in.add_routes(edit router)
