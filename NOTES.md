@@ -7,7 +7,10 @@
 - **How long is the required rest?** It differs by age and place, so the teacher gives it for each minor.
 - **What if the wrap runs late after a minor's call is set?** We move the call to the end of the rest. Refusing the wrap would tell the office that there's a minor.
 - **Which day is "the previous day" after a day off?** Every earlier shooting day counts, and the latest wrap decides.
-- **May a minor be called after that day's own wrap?** The spec doesn't forbid it, so they may, and a held call can land there. The next rest still counts from the wrap, so the office has to put the real one.
+- **May a minor be called after that day's own wrap?** The spec doesn't forbid it, so they may, and a held call can land there. The next rest still counts from the wrap, so the office has to put the real one. Until it does, a minor with 12 hours of rest can be called at 23:00 after a 19:00 wrap, and again at 07:00. A call at 45:00 is accepted too, though it's two hours after the next day's 19:00 wrap. The alternative is to refuse a call after the wrap, and give no time to one that's held past it.
+- **Should a removed day's wrap still count?** It doesn't, since we take the day as canceled. So if the office tidies away yesterday, today's held calls go back to their planned times, unnoticed. The alternative is to refuse to remove a day that has begun.
+- **May one crew call block a change to the general call?** It does, if it would fall before 00:00 or after 99:59. The office isn't told whose it is, and a wrap sent in the same request isn't saved. The alternative is to hold that call, as a minor's is.
+- **May the office know a head's password?** It chooses the first one, and can make itself a head's account, so it can reach any crew's calls. The alternative is to make heads' accounts from the settings, as the teacher's is.
 
 ## Rules that must always hold
 
@@ -21,7 +24,7 @@
 ## Other rules
 
 - The service doesn't know anyone's age. A minor is whoever is on the teacher's roll, so a head mustn't enter one as crew.
-- The office and the teacher can't read crew calls. But the office makes heads' accounts, so it could make one for itself. It can't make or remove the teacher's.
+- The office's account and the teacher's can't read crew calls. The office can't make or remove the teacher's.
 - If `OFFICE_NAME` or `TEACHER_NAME` isn't set, that post stays as it is, even if nobody holds it.
 - A head has one department, and a department may have several heads. Its calls stay when a head is removed. A head who loses their password is removed and added again.
 - Another department's call gets 404. A route for another kind of caller gets 403, whether or not its row exists.
@@ -31,6 +34,6 @@
 - A held call goes back to its planned offset once that's allowed again.
 - A minor has at most one call on a day, and a change to their rest applies to all days, past ones too.
 - Removing a day removes all of its calls, and its wrap no longer counts toward a rest. Removing a minor removes their calls.
-- `role` and `location` match exactly. `search` matches any part of a name, a role or a location, and ignores the case of ASCII letters. Calls at the same time are in the order of their names.
+- `role` and `location` match exactly. `search` matches any part of a name, a role or a location, and ignores the case of ASCII letters. Calls at the same time are in the order of their names, which may go by bytes, with Z before a.
 - A session ends 30 days after its sign-in, however much it's used. An account has up to 20, and one more ends the one that was used longest ago.
-- A shoot may have 10,000 days and 2,000 minors, and a department 10,000 calls on a day. Past that, the reply is 409 `full`. A crew member's, minor's or department's name, a role or a location has up to 200 characters, and a rest is from a minute to a week.
+- A shoot may have 10,000 days and 2,000 minors, and a department 10,000 calls on a day. Past that, the reply is 409 `full`. A crew member's, minor's or department's name, a role or a location has up to 200 characters, and a rest is from a minute to a week. A text with a NUL gets 400, and so does a date in year 0000.

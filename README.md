@@ -14,6 +14,8 @@ Build it with `stet build`, and give it a Postgres database, version 14 or later
     export TEACHER_NAME=teacher TEACHER_PASSWORD='the teacher password'
     DATABASE_URL=postgres://localhost/calls tmp/main
 
+Behind a proxy, set `STET_BEHIND_PROXY=https`, and put the server's names in `HOSTS`. Otherwise all callers count as one, and a stranger's wrong guesses can keep the teacher from signing in.
+
 Whoever knows the teacher's password can see the minors, so have the teacher change it. To replace either account, or a lost password, restart with a new name. The old account then ends. If that name is in use, or has held either post before, or the password is missing or too weak, the server doesn't start. So give every copy of the server the new name.
 
 This sets up two days, a grip and a minor. It needs curl 7.82 or later.
@@ -56,9 +58,9 @@ This sets up two days, a grip and a minor. It needs curl 7.82 or later.
 | | `GET /days/:date/minors` | The reply has all of that day's minors at once |
 | | `PUT`, `DELETE /days/:date/minors/:id` | `role`, `location`, `offset_minutes` |
 
-Other lists come in pages of up to 200. Pass `limit`, and a page's `next` as `after`. To retry the POST of a call, a minor or a department safely, send an `Idempotency-Key` header.
+Other lists come in pages of up to 200. Pass `limit`, and a page's `next` as `after`. To retry the POST of a call, a minor or a department safely, send an `Idempotency-Key` header. A repeat gets the first reply, even if the call's time has changed since.
 
-A day's `wrap` is the planned one until the office puts the real one. `utc_offset_minutes` is how far that day's clock is ahead of UTC, such as -480 for a winter day in Los Angeles, so that a change of clocks doesn't shorten a rest.
+A day's `wrap` is the planned one until the office puts the real one. `utc_offset_minutes` is how far that day's clock is ahead of UTC, such as -480 for a winter day in Los Angeles, so that a change of clocks doesn't shorten a rest. Write the wrap on the same clock as the general call. If the clocks go back an hour during a night shoot, a wrap at 02:30 by the new time is 27:30.
 
 The teacher can't set a call that falls in the minor's rest. If a later change would put it there, the call moves to the end of the rest, and shows `is_held` beside its `planned_offset_minutes`. Nobody is notified, so the teacher should look again after each wrap.
 
@@ -71,7 +73,7 @@ A proof sees which tables a request reaches and what it does with the rows that 
 Proved for every route, including any that's added later (src/main.stet and src/access.stet):
 
 - A request only reaches the minors' tables once its caller has been found to be the set teacher. Whoever is found to be the teacher is let in, and only the server's settings appoint one.
-- Only appointing someone gets the library's permission to edit any account. A route has its caller's own, at most.
+- Only appointing someone gets the library's permission to edit any account.
 - The teacher's requests can't write to the days, the departments, the heads or the crew calls, so they can't copy a minor into those.
 - A head's request only reaches crew calls through a filter on one department, and only after the library has accepted the caller as a head of that department. That goes for searches, counts and pages too.
 - Only the office's requests write to the tables of days, departments and heads.
@@ -91,7 +93,7 @@ Nothing checks whether the time that a reply takes gives anything away.
 Proved, for all inputs:
 
 - Every time from 00:00 to 99:59 is written as HH:MM and reads back as the same minutes. No other text is read as a time.
-- In each reply, a call's time is the general call of the day that was loaded for it, plus the offset that's shown with it.
+- In each reply that isn't a repeat, a call's time is the general call of the day that was loaded for it, plus the offset that's shown with it.
 - A minor's call is never before the end of their rest after the wrap of any earlier day that was loaded. It's at the planned time if that's allowed, and otherwise at the first minute that is. It has no time only if that would be after 99:59.
 - The teacher's list has every minor whose call was loaded for it, and nobody else, each with their own name, role, location, rest and planned offset.
 - `is_held` is true exactly when a call isn't at its planned time.
