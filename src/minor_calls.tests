@@ -1,5 +1,8 @@
 import tasks
+import server/db
 import server/scenarios { Reply, TestClient }
+import server/test_db
+import ./crew_calls { post_call }
 import ./days { put_day }
 import ./departments { new_head }
 import ./main { with_server }
@@ -249,6 +252,96 @@ test "a minor whose rest outlasts the day is still listed, first, with no time" 
     _ = teacher.patch("/minors/{zoe}", `{"rest_minutes":10080}`)
     expect listed(teacher) == ["no call Zoe, held", "07:00 Milo"]
     expect put_minor_call(teacher, zoe, 5579).text_at("code") == "still_resting"
+  })
+}
+
+test "a minor may be called at the wrap and no later, though crew may be" {
+  with_server(() => {
+    (office, teacher, zoe) = two_days()
+    expect put_minor_call(teacher, zoe, 720, "2027-03-01").text_at("call_time") == "19:00"
+    for offset in [721, 960] {
+      refused = put_minor_call(teacher, zoe, offset, "2027-03-01")
+      expect refused.status() == 409 and refused.text_at("code") == "after_wrap"
+      expect listed(teacher, "2027-03-01") == ["19:00 Zoe"]
+    }
+
+    expect put_minor_call(teacher, zoe, 0).text_at("call_time") == "07:00"
+    crew = post_call(new_head(office, "gus"), "Ada", 960)
+    expect crew.status() == 201 and crew.text_at("call_time") == "23:00"
+  })
+}
+
+// As `two_days`, but Zoe and Max are called at 08:00, and then the day before wraps at that time.
+// So her rest ends at 20:00, which is after the wrap, and his at 18:00.
+fn after_a_night_shoot() -> (TestClient, TestClient, Text) {
+  (office, teacher, zoe) = two_days()
+  for id in [copy zoe, post_minor(teacher, "Max", 600).text_at("id")] {
+    expect put_minor_call(teacher, id, 60).status() == 200
+  }
+
+  expect put_day(office, "2027-03-01", "20:00", "32:00").status() == 200
+  (office, teacher, zoe)
+}
+
+test "a call that's held past the wrap has no time, until the wrap allows one" {
+  with_server(() => {
+    (office, teacher, _) = after_a_night_shoot()
+    expect listed(teacher) == ["no call Zoe, held", "18:00 Max, held"]
+    sheet = teacher.get("/days/2027-03-02/minors")
+    expect sheet.json_at("items.0").ends_with(
+      `"planned_offset_minutes":60,"offset_minutes":null,"call_time":null,"is_held":true}`
+    )
+    expect sheet.int_at("items.1.offset_minutes") == 660
+
+    expect put_day(office, "2027-03-02", wrap: "20:00").status() == 200
+    expect listed(teacher) == ["18:00 Max, held", "20:00 Zoe, held"]
+    expect teacher.get("/days/2027-03-02/minors").int_at("items.1.offset_minutes") == 780
+  })
+}
+
+test "a call in the rest is refused as that first, and is offered no offset past the wrap" {
+  with_server(() => {
+    (office, teacher, zoe) = after_a_night_shoot()
+    for offset in [60, 750, 779] {
+      refused = put_minor_call(teacher, zoe, offset)
+      expect refused.status() == 409 and refused.text_at("code") == "still_resting"
+      expect refused.text_at("error") == "their rest lasts past that day's wrap"
+    }
+
+    rested = put_minor_call(teacher, zoe, 780)
+    expect rested.status() == 409 and rested.text_at("code") == "after_wrap"
+    expect put_minor_call(teacher, zoe, 5580).status() == 400
+    expect teacher.get("/days/2027-03-02/minors").int_at("items.0.planned_offset_minutes") == 60
+
+    _ = put_day(office, "2027-03-02", wrap: "20:00")
+    expect put_minor_call(teacher, zoe, 779)
+      .text_at("error")
+      .ends_with("the earliest offset is 780")
+  })
+}
+
+test "an earlier wrap leaves a planned call with no time, until it's put back" {
+  with_server(() => {
+    (office, teacher, zoe) = two_days()
+    expect put_minor_call(teacher, zoe, 600, "2027-03-01").text_at("call_time") == "17:00"
+    expect put_day(office, "2027-03-01", wrap: "16:59").status() == 200
+    expect listed(teacher, "2027-03-01") == ["no call Zoe, held"]
+    expect put_day(office, "2027-03-01", wrap: "17:00").status() == 200
+    expect listed(teacher, "2027-03-01") == ["17:00 Zoe"]
+  })
+}
+
+test "a call that's already stored after the wrap has no time" {
+  with_server(() => {
+    (office, teacher, zoe) = two_days()
+    _ = put_minor_call(teacher, zoe, 0)
+    with db.Pool = db.new_pool(), db.Db = test_db.of_scene() {
+      db.transaction(tx => tx.execute("update minor_call set planned_offset_minutes = 960"))
+    }
+
+    expect listed(teacher) == ["no call Zoe, held"]
+    _ = put_day(office, "2027-03-02", wrap: "23:00")
+    expect listed(teacher) == ["23:00 Zoe"]
   })
 }
 
