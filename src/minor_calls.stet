@@ -138,6 +138,26 @@ fn sheet(day: Day, shoot: [Day], calls: [Call]) -> List<CallView> {
   views
 }
 
+// The harm: two days' sheets call a minor less than their rest apart, in real minutes. It holds of
+// any two calls, so it does of one minor's, whose rest is the same on both.
+pub proof fn calls_are_a_rest_apart(
+  first_day: Day,
+  first_shoot: [Day],
+  first_calls: [Call],
+  day: Day,
+  shoot: [Day],
+  calls: [Call],
+) {
+  require rest.is_before(first_day, day), shoot.has(first_day)
+  claim every first in sheet(first_day, first_shoot, first_calls) {
+    every next in sheet(day, shoot, calls) {
+      if first.call_time is some(from) and next.call_time is some(to) {
+        rest.instant(day, to.minutes) - rest.instant(first_day, from.minutes) >= next.rest_minutes
+      }
+    }
+  }
+}
+
 spec fn planned(shown: CallView, day: Day) -> Int {
   day.general_call.minutes + shown.planned_offset_minutes
 }

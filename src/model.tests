@@ -38,6 +38,8 @@ table Zone | ahead: Int {
 table Offset | minutes: Int {
   on_time    | 0
   later      | 390
+  at_wrap    | 720
+  past_wrap  | 721
   evening    | 900
   first      | -420
   last       | 5579
@@ -91,6 +93,10 @@ type Shoot {
 
 fn fits(minutes: Int) -> Bool { 0 <= minutes <= 99 * 60 + 59 }
 fn hh_mm(minutes: Int) -> Text { "{(minutes / 60).zero_pad(2)}:{(minutes % 60).zero_pad(2)}" }
+
+fn minutes_in(time: Str) -> Int {
+  (time[..2].to_int() else panic("no hours")) * 60 + (time[3..].to_int() else panic("no minutes"))
+}
 
 // Tries each minute in turn, starting at `planned`, until the minor has rested.
 fn Shoot.first_rested(self, minor: Minor, date: Date, planned: Int) -> Int? {
@@ -238,6 +244,22 @@ fn Shoot.expect_same_lists(self, date: Date) {
   expect lines == @minor_lines(date)
 }
 
+// This goes by the times that the server shows, and not by the model's rule for them.
+fn Shoot.expect_calls_a_rest_apart(self) {
+  var starts = Map<Text, List<Int>>()
+  for date, day in @days {
+    for item in json.decode<Listing>(@teacher.get("/days/{date.text}/minors").body).items {
+      time = item.call_time else continue
+      starts.get_or_insert(item.name, []).push(date.midnight + minutes_in(time) - day.zone.ahead)
+    }
+  }
+
+  for minor, known in @roll {
+    times = (starts.get(minor.name) else continue).sorted()
+    for at in 1..times.size { expect times[at] - times[at - 1] >= known.rest }
+  }
+}
+
 // Everyone is called on every day, so that even one step has something to break.
 fn busy_shoot() -> Shoot {
   office = signed_in("office")
@@ -264,6 +286,7 @@ test "the server agrees with a plain model of a shoot" (steps: Steps) {
     for step in steps {
       shoot.take_step(step)
       for date in Date.all { shoot.expect_same_lists(date) }
+      shoot.expect_calls_a_rest_apart()
     }
   })
 }
