@@ -7,7 +7,6 @@
 - **How long is the required rest?** It differs by age and place, so the teacher gives it for each minor.
 - **What if the wrap runs late after a minor's call is set?** We move the call to the end of the rest. Refusing the wrap would tell the office that there's a minor.
 - **Which day is "the previous day" after a day off?** Every earlier shooting day counts, and the latest wrap decides.
-- **May a minor be called after that day's own wrap?** The spec doesn't forbid it, so they may, and a held call can land there. The next rest still counts from the wrap, so the office has to put the real one. Until it does, a minor with 12 hours of rest can be called at 23:00 after a 19:00 wrap, and again at 07:00. A call at 45:00 is accepted too, though it's two hours after the next day's 19:00 wrap. The alternative is to refuse a call after the wrap, and give no time to one that's held past it.
 - **Should a removed day's wrap still count?** It doesn't, since we take the day as canceled. So if the office tidies away yesterday, today's held calls go back to their planned times, unnoticed. The alternative is to refuse to remove a day that has begun.
 - **May one crew call block a change to the general call?** It does, if it would fall before 00:00 or after 99:59. The office isn't told whose it is, and a wrap sent in the same request isn't saved. The alternative is to hold that call, as a minor's is.
 - **May the office know a head's password?** It chooses the first one, and can make itself a head's account, so it can reach any crew's calls. The alternative is to make heads' accounts from the settings, as the teacher's is.
@@ -20,6 +19,7 @@
 4. A minor is never called before their required rest after the previous day's wrap has ended.
 5. A call time is the general call plus the call's offset.
 6. A time is written as HH:MM, with hours past 24 after midnight, and reads back as the same minutes.
+7. Any two calls of one minor are at least that minor's rest apart, in real minutes.
 
 ## Other rules
 
@@ -30,7 +30,8 @@
 - Another department's call gets 404. A route for another kind of caller gets 403, whether or not its row exists.
 - A wrap can't be before its day's general call.
 - An offset that would put a call before 00:00 or after 99:59 gets 400. A general call that would do that to a crew call gets 409.
-- The office's changes are never refused for a minor's sake. A minor's call that they'd put before 00:00 is held until then, and one after 99:59 is listed first, with a null time.
+- The office's changes are never refused for a minor's sake. A minor's call that they'd put before 00:00 is held until then, and one after the wrap has no time.
+- A minor's call that's wrong in several ways gets the first of 400, `still_resting` and `after_wrap`. `still_resting` gives the earliest offset, unless the rest lasts past the wrap.
 - A held call goes back to its planned offset once that's allowed again.
 - A minor has at most one call on a day, and a change to their rest applies to all days, past ones too.
 - Removing a day removes all of its calls, and its wrap no longer counts toward a rest. Removing a minor removes their calls.

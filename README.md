@@ -62,7 +62,11 @@ Other lists come in pages of up to 200. Pass `limit`, and a page's `next` as `af
 
 A day's `wrap` is the planned one until the office puts the real one. `utc_offset_minutes` is how far that day's clock is ahead of UTC, such as -480 for a winter day in Los Angeles, so that a change of clocks doesn't shorten a rest. Write the wrap on the same clock as the general call. If the clocks go back an hour during a night shoot, a wrap at 02:30 by the new time is 27:30.
 
-The teacher can't set a call that falls in the minor's rest. If a later change would put it there, the call moves to the end of the rest, and shows `is_held` beside its `planned_offset_minutes`. Nobody is notified, so the teacher should look again after each wrap.
+The teacher can't set a call that falls in the minor's rest. If a later change would put it there, the call moves to the end of the rest, and shows `is_held` beside its `planned_offset_minutes`.
+
+Nor can the teacher set a call after that day's wrap, which gets 409 `after_wrap`. If a later change leaves a call there, whether it's planned or held there, it's listed first, with `is_held` and a null `call_time` and `offset_minutes`. Its time comes back once one is allowed. Crew calls may be after the wrap.
+
+Nobody is notified when a minor's call moves or loses its time, so the teacher should look again after each wrap.
 
 ## What's proved, and what's tested
 
@@ -94,13 +98,14 @@ Proved, for all inputs:
 
 - Every time from 00:00 to 99:59 is written as HH:MM and reads back as the same minutes. No other text is read as a time.
 - In each reply that isn't a repeat, a call's time is the general call of the day that was loaded for it, plus the offset that's shown with it.
-- A minor's call is never before the end of their rest after the wrap of any earlier day that was loaded. It's at the planned time if that's allowed, and otherwise at the first minute that is. It has no time only if that would be after 99:59.
+- A minor's call is never before the end of their rest after the wrap of any earlier day that was loaded, and never after its own day's wrap. It's at the planned time if that's allowed, and otherwise at the first minute that is. It has no time only if that would be after the wrap.
+- A minor's calls on two days' lists are at least their rest apart, in real minutes, so long as the earlier day was loaded for the later one.
 - The teacher's list has every minor whose call was loaded for it, and nobody else, each with their own name, role, location, rest and planned offset.
 - `is_held` is true exactly when a call isn't at its planned time.
 - Calls with no time come first on that list, and then the earliest. Those at the same time stay in the order that they were loaded in.
 - The teacher's route only saves a call if its time is allowed. Once it has loaded the days and the minor, it doesn't refuse one that is.
 
-Finding the right day, all of the earlier days and the day's minors in the order of their names is only tested. So are the values that get saved, and the JSON around the times. The tests have days off, several earlier days, changes of clocks and removed days, and src/model.tests compares the server with a plain model over generated steps.
+Finding the right day, all of the earlier days and the day's minors in the order of their names is only tested. So are the values that get saved, which refusal a call gets, and the JSON around the times. The tests have days off, several earlier days, changes of clocks and removed days, and src/model.tests compares the server with a plain model over generated steps. After each step it also measures the time between each minor's calls.
 
 Checked at run time:
 

@@ -71,7 +71,8 @@ test "nobody meets a minor by a name, an idempotency key or a change to the gene
   set_time_limit(5m)
   two_worlds.run(with_server, worlds => {
     (office, teacher) = (signed_in("office"), signed_in("teacher"))
-    for date in ["2027-03-01", "2027-03-02"] { _ = put_day(office, date) }
+    _ = put_day(office, "2027-03-01")
+    _ = put_day(office, "2027-03-02", wrap: "99:59")
     gus = new_head(office, "gus")
     _ = worlds.secretly(owner: teacher, outsiders: [gus, office], () => {
       zoe = post_minor(teacher.with_header("idempotency-key", "k"), "Zoe")
@@ -88,7 +89,10 @@ test "nobody meets a minor by a name, an idempotency key or a change to the gene
 
     // If hers were crew calls, both of these would be refused.
     _ = put_day(office, "2027-03-01", "06:59")
-    _ = put_day(office, "2027-03-02", "07:01")
+    _ = put_day(office, "2027-03-02", "07:01", "99:59")
+
+    // This leaves her call after the wrap.
+    _ = put_day(office, "2027-03-02")
     _ = office.delete("/days/2027-03-01")
   })
 }

@@ -18,14 +18,14 @@ import ./rest
 pub fn add_routes(edit router: http.Router<Text>) {
   router.query("GET /days/:date/minors", list_calls)
 
-  // A repeat is worked out afresh, since the first reply's time may have become too early.
+  // A repeat is worked out afresh, since the first reply's time may no longer be allowed.
   router.change("PUT /days/:date/minors/:id", set_call, key: :ignored)
   router.change("DELETE /days/:date/minors/:id", remove_call)
 }
 
 data Call is Row { minor: Minor, role: Text, location: Text, planned_offset_minutes: Offset }
 
-// `call_time` and `offset_minutes` are none if the call would be after 99:59.
+// `call_time` and `offset_minutes` are none if the call would be after the day's wrap.
 data CallView {
   id: Id<Minors>,
   name: Text,
@@ -121,6 +121,11 @@ fn sheet(day: Day, shoot: [Day], calls: [Call]) -> List<CallView> {
     }
   }
 
+  // No time that's shown is after the day's wrap.
+  claim every shown in result {
+    if shown.call_time is some(time) { time.minutes <= day.wrap.minutes }
+  }
+
   // No time that's shown is before the end of that minor's rest.
   claim every shown in result {
     if shown.call_time is some(time) {
@@ -206,15 +211,12 @@ fn set_call(teacher: Teacher, edit tx: Tx, date: Date, id: Id<Minors>, new: Deta
 
   (day, minor) = (days.find(edit tx, date), minors.find(edit tx, teacher, id))
   wanted = day.call_at(new.offset_minutes)
-  call = Call {
-    minor,
-    role: new.role,
-    location: new.location,
-    planned_offset_minutes: new.offset_minutes,
+  wrap = rest.last_wrap(day, days.before(edit tx, date))
+  earliest = rest.earliest_call(wrap, minor.rest_minutes)
+  if wanted.minutes < earliest { fail still_resting(day, earliest) }
+  if wanted.minutes > day.wrap.minutes {
+    fail error.conflict("a minor can't be called after that day's wrap", code: "after_wrap")
   }
-
-  [view] = sheet(day, days.before(edit tx, date), [call]) else panic("a sheet has each call once")
-  if view.call_time != some(wanted) { fail still_resting(view.offset_minutes) }
 
   tx.execute("""
     insert into {access.minor_calls(teacher)} (date, minor_id, role, location, planned_offset_minutes)
@@ -222,7 +224,14 @@ fn set_call(teacher: Teacher, edit tx: Tx, date: Date, id: Id<Minors>, new: Deta
     on conflict (date, minor_id) do update set role = excluded.role, location = excluded.location,
       planned_offset_minutes = excluded.planned_offset_minutes
     """)
-  view
+  call = Call {
+    minor,
+    role: new.role,
+    location: new.location,
+    planned_offset_minutes: new.offset_minutes,
+  }
+
+  call.view(day, wrap)
 }
 
 // Says that the day, the days before it and the minor have been loaded, and that they allow a call
@@ -240,11 +249,13 @@ spec fn is_found_allowed(date: Date, id: Id<Minors>, offset: Int) -> Bool {
   }
 }
 
-fn still_resting(earliest_offset: Int?) -> error.Error {
-  offset = earliest_offset
-    else return error.conflict("their rest lasts past 99:59 on that day", code: "still_resting")
+fn still_resting(day: Day, earliest: Int) -> error.Error {
+  if earliest > day.wrap.minutes {
+    return error.conflict("their rest lasts past that day's wrap", code: "still_resting")
+  }
+
   error.conflict(
-    "they're still resting, and the earliest offset is {offset}",
+    "they're still resting, and the earliest offset is {earliest - day.general_call.minutes}",
     code: "still_resting",
   )
 }

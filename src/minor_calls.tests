@@ -58,7 +58,8 @@ test "the teacher sees every minor on the day, in the order of their calls" {
 
 test "the reply and the list show all of a call's details, as they were last set" {
   with_server(() => {
-    (_, teacher, zoe) = two_days()
+    (office, teacher, zoe) = two_days()
+    _ = put_day(office, "2027-03-02", wrap: "25:00")
     _ = put_minor_call(teacher, zoe, 0)
     details = `{"role":"Double","location":"Quarry","offset_minutes":1050}`
     reply = teacher.put("/days/2027-03-02/minors/{zoe}", details)
@@ -96,12 +97,13 @@ test "a general call may push a minor's call before 00:00 or past 99:59, and the
   with_server(() => {
     (office, teacher, zoe) = two_days()
     _ = office.delete("/days/2027-03-01")
+    _ = put_day(office, "2027-03-02", wrap: "99:59")
     _ = put_minor_call(teacher, zoe, -420)
     _ = put_minor_call(teacher, post_minor(teacher, "Milo").text_at("id"), 5579)
     expect listed(teacher) == ["00:00 Zoe", "99:59 Milo"]
-    expect put_day(office, "2027-03-02", "06:59").status() == 200
+    expect put_day(office, "2027-03-02", "06:59", "99:59").status() == 200
     expect listed(teacher) == ["00:00 Zoe, held", "99:58 Milo"]
-    expect put_day(office, "2027-03-02", "07:01").status() == 200
+    expect put_day(office, "2027-03-02", "07:01", "99:59").status() == 200
     expect listed(teacher) == ["no call Milo, held", "00:01 Zoe"]
   })
 }
@@ -357,6 +359,22 @@ test "a call that's set just as the wrap runs late is refused or held" {
     }))
 
     expect (statuses == [200, 200] and listed(teacher) == ["10:00 Zoe, held"])
+      or (statuses == [409, 200] and listed(teacher).is_empty())
+  })
+}
+
+test "a call that's set just as the day wraps early is refused or has no time" {
+  with_server(() => {
+    (office, teacher, zoe) = two_days()
+    statuses = simulate(only: [], () => tasks.map_index(2, i => {
+      if i == 0 {
+        put_minor_call(teacher, zoe, 600).status()
+      } else {
+        put_day(office, "2027-03-02", wrap: "16:59").status()
+      }
+    }))
+
+    expect (statuses == [200, 200] and listed(teacher) == ["no call Zoe, held"])
       or (statuses == [409, 200] and listed(teacher).is_empty())
   })
 }

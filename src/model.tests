@@ -161,9 +161,15 @@ fn Shoot.take_step(edit self, step: Step) {
       if status == 204 { _ = @crew_calls.remove(at) }
     }
     :call_minor(minor, date, offset) => {
-      status = @refusal(date, offset) else if @is_rested(minor, date, offset) { 200 } else { 409 }
-      expect put_minor_call(@teacher, @roll[minor].id, offset.minutes, date.text).status() == status
-      if status == 200 { @minor_offsets[(date, minor)] = offset.minutes }
+      reply = put_minor_call(@teacher, @roll[minor].id, offset.minutes, date.text)
+      if @refusal(date, offset) is some(status) {
+        expect reply.status() == status
+      } else if @conflict(minor, date, offset) is some(code) {
+        expect reply.status() == 409 and reply.text_at("code") == code
+      } else {
+        expect reply.status() == 200
+        @minor_offsets[(date, minor)] = offset.minutes
+      }
     }
     :cancel_minor(minor, date) => {
       status = if @minor_offsets.swap_remove((date, minor)) is none { 404 } else { 204 }
@@ -191,9 +197,11 @@ fn Shoot.refusal(self, date: Date, offset: Offset) -> Int? {
   if fits(day.hours.general_call + offset.minutes) { none } else { 400 }
 }
 
-fn Shoot.is_rested(self, minor: Minor, date: Date, offset: Offset) -> Bool {
+// Returns the code that refuses this minor's call at this offset, if there is one.
+fn Shoot.conflict(self, minor: Minor, date: Date, offset: Offset) -> Text? {
   planned = @days[date].hours.general_call + offset.minutes
-  @first_rested(minor, date, planned) == some(planned)
+  if @first_rested(minor, date, planned) != some(planned) { return "still_resting" }
+  if planned > @days[date].hours.wrap { "after_wrap" } else { none }
 }
 
 // Each line starts with its time and then its name, so sorting them gives the spec's order.
@@ -207,7 +215,8 @@ fn Shoot.crew_lines(self, head: Head, date: Date) -> List<Text> {
 fn Shoot.minor_lines(self, date: Date) -> List<Text> {
   lines = Minor.all.filter_map(minor => {
     planned = @days[date].hours.general_call + try @minor_offsets.get((date, minor))
-    minutes = @first_rested(minor, date, planned)
+    rested = @first_rested(minor, date, planned)
+    minutes = if rested is some(at) and at <= @days[date].hours.wrap { rested } else { none }
     "{minutes.map(at => hh_mm(at)) else "--:--"} {minor.name} {minutes != some(planned)}"
   })
 

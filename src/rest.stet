@@ -1,6 +1,7 @@
 // When a minor may be called. A minor's call time is never stored. It's worked out here each time
-// that it's shown, so no change to a wrap, a general call or a rest can leave it too early.
-import ./call_time { CallTime, Minutes, Offset }
+// that it's shown, so no change to a wrap, a general call or a rest can leave it too early or
+// too late.
+import ./call_time { CallTime, Offset }
 import ./day { Day }
 
 const minutes_per_day = 24 * 60
@@ -33,19 +34,25 @@ pub fn last_wrap(day: Day, shoot: [Day]) -> Int? {
   latest
 }
 
+// Returns the end of the rest that follows `wrap`, or 00:00 if that's later.
+pub fn earliest_call(wrap: Int?, rest: RestMinutes) -> Int {
+  if wrap is some(at) { max(at + rest, 0) } else { 0 }
+}
+
 // Returns the general call plus `offset`, unless that's before the rest ends or before 00:00, when
-// the call is held until then. Returns none if it would be after 99:59.
+// the call is held until then. Returns none if it would be after the day's own wrap, since the next
+// rest counts from there.
 pub fn minor_call(day: Day, wrap: Int?, rest: RestMinutes, offset: Offset) -> CallTime? {
   spec planned = day.general_call.minutes + offset
   spec first_allowed = if wrap is some(at) and at + rest > 0 { at + rest } else { 0 }
-  claim (result is not none) == (planned < 100 * 60 and first_allowed < 100 * 60)
+  claim (result is not none) == (planned <= day.wrap.minutes and first_allowed <= day.wrap.minutes)
   claim if result is some(call) {
     call.minutes == if planned >= first_allowed { planned } else { first_allowed }
   }
 
-  var minutes = max(day.general_call.minutes + offset, 0)
-  if wrap is some(at) { minutes = max(minutes, at + rest) }
-  CallTime { minutes: try Minutes.of(minutes) }
+  minutes = max(day.general_call.minutes + offset, earliest_call(wrap, rest))
+  if minutes > day.wrap.minutes { return none }
+  CallTime { minutes }
 }
 
 // The harm: a minor gets less than their rest, in real minutes, between any earlier day's wrap and
@@ -58,10 +65,10 @@ pub proof fn rest_is_never_cut_short(day: Day, shoot: [Day], rest: RestMinutes, 
   }
 }
 
-// Says that HH:MM can write this time on `day`, and that it leaves the whole rest after every
-// earlier day's wrap.
+// Says that this time is from 00:00 to the wrap of `day`, and that it leaves the whole rest after
+// every earlier day's wrap.
 pub spec fn is_allowed(day: Day, shoot: [Day], rest: Int, minutes: Int) -> Bool {
-  0 <= minutes < 100 * 60 and every other in shoot {
+  0 <= minutes <= day.wrap.minutes and every other in shoot {
     if is_before(other, day) { instant(day, minutes) - wrapped_at(other) >= rest }
   }
 }

@@ -28,7 +28,7 @@ test "a wrap after midnight counts in full" {
   expect called(on("2028-01-01"), [on("2027-12-31", "26:30")]) == "14:30"
 }
 
-test "the day's own wrap and later ones don't count" {
+test "the day's own wrap and later ones don't start a rest" {
   expect called(on("2027-03-01"), []) == "07:00"
   expect called(on("2027-03-01"), [on("2027-03-02"), on("2027-03-01", "30:00")]) == "07:00"
 }
@@ -52,6 +52,14 @@ test "the night that the clocks go forward is an hour short" {
 
 test "a call is held until 00:00, and there's none after 99:59" {
   expect called(on("2027-03-01"), [], -500) == "00:00"
-  expect called(on("2027-03-01"), [], 5580) == "no call"
-  expect called(on("2027-03-02"), [on("2027-03-01")], rest: 7 * 24 * 60) == "no call"
+  expect called(on("2027-03-01", "99:59"), [], 5579) == "99:59"
+  expect called(on("2027-03-01", "99:59"), [], 5580) == "no call"
+  expect called(on("2027-03-02", "99:59"), [on("2027-03-01")], rest: 7 * 24 * 60) == "no call"
+}
+
+test "a call may be planned or held at the day's wrap, and no later" {
+  expect called(on("2027-03-01"), [], 720) == "19:00"
+  expect called(on("2027-03-01"), [], 721) == "no call"
+  expect called(on("2027-03-02"), [on("2027-03-01", "31:00")]) == "19:00"
+  expect called(on("2027-03-02"), [on("2027-03-01", "31:01")]) == "no call"
 }
