@@ -1,4 +1,5 @@
-import server/scenarios { Reply, TestClient, anonymous }
+import time
+import server/scenarios { Reply, TestClient, anonymous, checkpoint, move_clock }
 import ./main { with_server }
 import ./sign_in { signed_in }
 
@@ -13,6 +14,11 @@ pub fn put_day(
 ) -> Reply {
   times = json.object().put("general_call", general_call).put("wrap", wrap)
   client.put("/days/{date}", times.put("utc_offset_minutes", utc_offset).finish())
+}
+
+// A scene starts just after 2027-03-01T09:00:00Z.
+pub fn set_clock(moment: Str) {
+  move_clock((time.parse(moment) else panic("not a moment")) - Moment.from_ms(checkpoint().at))
 }
 
 test "the office adds, changes and removes days, which are listed in order" {
@@ -50,5 +56,38 @@ test "a wrap may be at the general call, and not a minute before" {
     office = signed_in("office")
     expect put_day(office, "2027-03-01", "07:00", "06:59").text_at("code") == "wrap_before_call"
     expect put_day(office, "2027-03-01", "07:00", "07:00").status() == 200
+  })
+}
+
+test "a day can't be removed from its general call until a week after its wrap, on its own clock" {
+  with_server(() => {
+    office = signed_in("office")
+    _ = put_day(office, "2027-03-01", utc_offset: -480)
+    (moment, status) = each(
+      ("2027-03-01T14:59:00Z", 204),
+      ("2027-03-01T14:59:59Z", 204),
+      ("2027-03-01T15:00:00Z", 409),
+      ("2027-03-09T02:59:00Z", 409),
+      ("2027-03-09T02:59:59Z", 409),
+      ("2027-03-09T03:00:00Z", 204),
+    )
+
+    set_clock(moment)
+    reply = office.delete("/days/2027-03-01")
+    expect reply.status() == status
+    expect status == 204 or reply.text_at("code") == "day_begun"
+    expect office.get("/days").int_at("items.size") == if status == 204 { 0 } else { 1 }
+  })
+}
+
+test "a day that has begun may be corrected, and its stored times decide if it can be removed" {
+  with_server(() => {
+    office = signed_in("office")
+    _ = put_day(office, "2027-03-01")
+    expect office.delete("/days/2027-03-01").status() == 409
+    expect put_day(office, "2027-03-01", wrap: "09:00").status() == 200
+    expect office.delete("/days/2027-03-01").status() == 409
+    expect put_day(office, "2027-03-01", "10:00").status() == 200
+    expect office.delete("/days/2027-03-01").status() == 204
   })
 }

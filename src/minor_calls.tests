@@ -3,7 +3,7 @@ import server/db
 import server/scenarios { Reply, TestClient }
 import server/test_db
 import ./crew_calls { post_call }
-import ./days { put_day }
+import ./days { put_day, set_clock }
 import ./departments { new_head }
 import ./main { with_server }
 import ./minors { post_minor }
@@ -233,6 +233,27 @@ test "a removed day takes its minors' calls with it, and its wrap stops counting
     _ = put_day(office, "2027-03-01")
     expect listed(teacher, "2027-03-01").is_empty()
     expect teacher.get("/minors").int_at("items.size") == 1
+  })
+}
+
+test "yesterday can't be removed while a minor rests, and the reply is the same with no minors" {
+  with_server(() => {
+    (office, teacher) = (signed_in("office"), signed_in("teacher"))
+    for date in ["2027-03-01", "2027-03-02"] { _ = put_day(office, date) }
+    has_minor = each(true, false)
+    if has_minor {
+      _ = put_minor_call(teacher, post_minor(teacher, "Zoe").text_at("id"), 60)
+    }
+
+    _ = put_day(office, "2027-03-01", wrap: "25:30")
+
+    set_clock("2027-03-02T03:00:00Z")
+    refused = office.delete("/days/2027-03-01")
+    expect refused.status() == 409 and refused.text_at("code") == "day_begun"
+    expect refused.text_at("error")
+      == "a day can't be removed from its general call until seven days after its wrap"
+    if has_minor { expect listed(teacher) == ["13:30 Zoe, held"] }
+    expect office.delete("/days/2027-03-02").status() == 204
   })
 }
 
