@@ -10,6 +10,7 @@ import server/verbs { Verbs }
 import ./access { Office }
 import ./call_time { CallTime }
 import ./day { Day, UtcOffset }
+import ./rest
 
 const max_days = 10_000
 
@@ -60,5 +61,12 @@ fn set_day(office: Office, edit tx: Tx, date: Date, times: DayTimes) -> Day {
 
 // Its calls go with it. A refusal for a day that has some would give away a minor's.
 fn remove_day(office: Office, edit tx: Tx, date: Date) {
+  // The harm: a day's wrap stops counting while a minor could still be resting after it.
+  claim before access.editable_days(_) {
+    any find(_, asked) returned day {
+      any Clock.now returned now { asked == date and not rest.may_owe_rest(day, now) }
+    }
+  }
+
   tx.must_change("delete from {access.editable_days(office)} where date = {date}")
 }

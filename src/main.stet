@@ -67,6 +67,9 @@ claim before access.editable_days(_) inside http.run_route { access.Office.admit
 claim before access.departments(_) inside http.run_route { access.Office.admit returned _ }
 claim before access.heads(_) inside http.run_route { access.Office.admit returned _ }
 
+// Nothing else changes a day, so no other code can remove one that a minor's rest counts from.
+claim never uses access.editable_days except [days.set_day, days.remove_day]
+
 // Only the settings appoint a teacher.
 claim never uses access.posts except [access.holder, access.appoint]
 claim never uses access.appoint except [sign_in.appoint_from_settings]

@@ -2,9 +2,9 @@
 // after each. This checks the SQL, which the proofs can't see. The model is written from SPEC.md
 // and NOTES.md, and mustn't call the server's code.
 import json
-import server/scenarios { TestClient }
+import server/scenarios { TestClient, move_clock }
 import ./crew_calls { post_call }
-import ./days { put_day }
+import ./days { put_day, set_clock }
 import ./departments { new_head, post_head }
 import ./main { with_server }
 import ./minor_calls { put_minor_call }
@@ -58,6 +58,16 @@ table Head | department: Str {
   cam      | "Camera"
 }
 
+// A moment, counted from a day's general call or from its wrap.
+table When    | is_from_wrap: Bool | minutes: Int {
+  before_call | false              | -1
+  at_call     | false              | 0
+  at_wrap     | true               | 0
+  overnight   | true               | 12 * 60 - 1
+  within_week | true               | 7 * 1440 - 1
+  after_week  | true               | 7 * 1440
+}
+
 type Crew = ada | bo
 type Minor = kit | zoe
 
@@ -66,7 +76,7 @@ type Pick = Int where 0 <= it < 12
 
 type Step =
   | set_day(Date, Hours, Zone)
-  | remove_day(Date)
+  | remove_day(Date, When)
   | add_call(Head, Date, Crew, Offset)
   | move_call(Head, Pick, Offset)
   | remove_call(Head, Pick)
@@ -122,8 +132,22 @@ fn Shoot.take_step(edit self, step: Step) {
       expect reply.status() == if all_fit { 200 } else { 409 }
       if all_fit { @days[date] = Day { hours, zone } }
     }
-    :remove_day(date) => {
-      expect @office.delete("/days/{date.text}").status() == if @days.has(date) { 204 } else { 404 }
+    :remove_day(date, when) => {
+      path = "/days/{date.text}"
+      day = @days.get(date) else {
+        expect @office.delete(path).status() == 404
+        return
+      }
+
+      midnight = date.midnight - day.zone.ahead
+      (start, wrap) = (midnight + day.hours.general_call, midnight + day.hours.wrap)
+      now = when.minutes + if when.is_from_wrap { wrap } else { start }
+      set_clock("{Date.friday.text}T00:00:00Z")
+      move_clock(1m * now)
+      expect @office.delete(path).status() == 204
+
+      // Whatever the rule for removing a day is, nobody may still be resting after it.
+      expect now < start or @roll.all((_, minor) => wrap + minor.rest <= now)
       _ = @days.swap_remove(date)
       @crew_calls.retain(call => call.date != date)
       @minor_offsets.retain((key, _) => key.0 != date)

@@ -73,6 +73,12 @@ pub spec fn is_allowed(day: Day, shoot: [Day], rest: Int, minutes: Int) -> Bool 
   }
 }
 
+// Says that `day` has begun, and that some minor's rest after it could still be to come or running.
+pub spec fn may_owe_rest(day: Day, now: Moment) -> Bool {
+  instant(day, day.general_call.minutes) * 60_000_000 <= now.micros()
+    and any rest: RestMinutes { now.micros() < (wrapped_at(day) + rest) * 60_000_000 }
+}
+
 // A time on a day's call sheet, in minutes since 1970 in UTC.
 pub spec fn instant(day: Day, minutes: Int) -> Int {
   day.date.day_number() * 1440 + minutes - day.utc_offset_minutes
