@@ -7,7 +7,6 @@
 - **How long is the required rest?** It differs by age and place, so the teacher gives it for each minor.
 - **What if the wrap runs late after a minor's call is set?** We move the call to the end of the rest. Refusing the wrap would tell the office that there's a minor.
 - **Which day is "the previous day" after a day off?** Every earlier shooting day counts, and the latest wrap decides.
-- **Should a removed day's wrap still count?** It doesn't, since we take the day as canceled. So if the office tidies away yesterday, today's held calls go back to their planned times, unnoticed. The alternative is to refuse to remove a day that has begun.
 - **May one crew call block a change to the general call?** It does, if it would fall before 00:00 or after 99:59. The office isn't told whose it is, and a wrap sent in the same request isn't saved. The alternative is to hold that call, as a minor's is.
 - **May the office know a head's password?** It chooses the first one, and can make itself a head's account, so it can reach any crew's calls. The alternative is to make heads' accounts from the settings, as the teacher's is.
 
@@ -20,6 +19,7 @@
 5. A call time is the general call plus the call's offset.
 6. A time is written as HH:MM, with hours past 24 after midnight, and reads back as the same minutes.
 7. Any two calls of one minor are at least that minor's rest apart, in real minutes.
+8. Removing a day that has begun never shortens a rest that is still running.
 
 ## Other rules
 
@@ -34,6 +34,7 @@
 - A minor's call that's wrong in several ways gets the first of 400, `still_resting` and `after_wrap`. `still_resting` gives the earliest offset, unless the rest lasts past the wrap.
 - A held call goes back to its planned offset once that's allowed again.
 - A minor has at most one call on a day, and a change to their rest applies to all days, past ones too.
+- A day begins at its general call, even if somebody's call is earlier.
 - Removing a day removes all of its calls, and its wrap no longer counts toward a rest. Removing a minor removes their calls.
 - `role` and `location` match exactly. `search` matches any part of a name, a role or a location, and ignores the case of ASCII letters. Calls at the same time are in the order of their names, which may go by bytes, with Z before a.
 - A session ends 30 days after its sign-in, however much it's used. An account has up to 20, and one more ends the one that was used longest ago.

@@ -62,6 +62,8 @@ Other lists come in pages of up to 200. Pass `limit`, and a page's `next` as `af
 
 A day's `wrap` is the planned one until the office puts the real one. `utc_offset_minutes` is how far that day's clock is ahead of UTC, such as -480 for a winter day in Los Angeles, so that a change of clocks doesn't shorten a rest. Write the wrap on the same clock as the general call. If the clocks go back an hour during a night shoot, a wrap at 02:30 by the new time is 27:30.
 
+A day can't be removed from the moment of its general call until seven days after its wrap, which is the longest rest. In that time, by the server's clock and the day's `utc_offset_minutes`, the reply is 409 `day_begun`, whether or not the shoot has minors. The office may still correct any day's times, and the times that are stored decide. So if a day is called off after it has begun, give it its real wrap.
+
 The teacher can't set a call that falls in the minor's rest. If a later change would put it there, the call moves to the end of the rest, and shows `is_held` beside its `planned_offset_minutes`.
 
 Nor can the teacher set a call after that day's wrap, which gets 409 `after_wrap`. If a later change leaves a call there, whether it's planned or held there, it's listed first, with `is_held` and a null `call_time` and `offset_minutes`. Its time comes back once one is allowed. Crew calls may be after the wrap.
@@ -111,6 +113,12 @@ Checked at run time:
 
 - A crew call is only shown with the day of its own date. With any other, the request would fail.
 - The database refuses any change that would put a crew call before 00:00 or after 99:59.
+
+### Removing a day
+
+Proved: the route only removes a day if, by the times that it loaded and the server's clock, the day hasn't begun or even the longest rest after its wrap has ended. It doesn't refuse any other. No code writes to the days but that route and the one that sets a day's times.
+
+That the statement removes just that day, and that setting a day's times removes none, is only tested. Nothing checks that the server's clock is right, or that the times which the office gives are true.
 
 ### Everything else
 

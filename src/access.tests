@@ -8,7 +8,7 @@ import server/scenarios { anonymous, checkpoint, fill_in_path, served_routes, se
 import server/test_db
 import server/two_worlds
 import ./crew_calls { post_call }
-import ./days { put_day }
+import ./days { put_day, set_clock }
 import ./departments { new_head, post_department }
 import ./main { with_server }
 import ./minor_calls { put_minor_call }
@@ -19,7 +19,9 @@ with scenarios
 
 fn set_up_department(name: Str) -> Customer {
   (office, teacher) = (signed_in("office"), signed_in("teacher"))
-  _ = put_day(office, "2027-03-01")
+
+  // The day hasn't begun, so the searches can remove it too.
+  _ = put_day(office, "2027-03-01", "12:00")
   _ = put_minor_call(teacher, post_minor(teacher, "{name}'s minor").text_at("id"), 0, "2027-03-01")
 
   head = new_head(office, name)
@@ -93,7 +95,12 @@ test "nobody meets a minor by a name, an idempotency key or a change to the gene
 
     // This leaves her call after the wrap.
     _ = put_day(office, "2027-03-02")
-    _ = office.delete("/days/2027-03-01")
+
+    // The day has begun. It's kept for a week after its wrap, though her rest is 12 hours.
+    for (moment, status) in [("2027-03-08T18:59:00Z", 409), ("2027-03-08T19:00:00Z", 204)] {
+      set_clock(moment)
+      expect office.delete("/days/2027-03-01").status() == status
+    }
   })
 }
 

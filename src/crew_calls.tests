@@ -2,7 +2,7 @@ import tasks
 import server/db
 import server/scenarios { Reply, TestClient }
 import server/test_db
-import ./days { put_day }
+import ./days { put_day, set_clock }
 import ./departments { new_head, post_department, post_head }
 import ./main { with_server }
 import ./sign_in { signed_in }
@@ -141,6 +141,9 @@ test "a call needs a day, and goes when its day does" {
     (office, gus) = one_day()
     expect post_call(gus, "Ada", 0, date: "2027-03-02").status() == 404
     path = "/calls/{post_call(gus, "Ada", 0).text_at("id")}"
+    expect office.delete("/days/2027-03-01").status() == 409
+    expect gus.get(path).status() == 200
+    set_clock("2027-03-08T19:00:00Z")
     expect office.delete("/days/2027-03-01").status() == 204
     expect gus.get(path).status() == 404
   })

@@ -68,5 +68,17 @@ fn remove_day(office: Office, edit tx: Tx, date: Date) {
     }
   }
 
+  // Any other day that's found is removed.
+  claim after find(_, _) returned day {
+    Tx.must_change called or any Clock.now returned now { rest.may_owe_rest(day, now) }
+  }
+
+  if rest.must_keep(find(edit tx, date), Clock.now()) {
+    fail error.conflict(
+      "a day can't be removed from its general call until seven days after its wrap",
+      code: "day_begun",
+    )
+  }
+
   tx.must_change("delete from {access.editable_days(office)} where date = {date}")
 }

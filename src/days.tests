@@ -1,3 +1,4 @@
+import tasks
 import time
 import server/scenarios { Reply, TestClient, anonymous, checkpoint, move_clock }
 import ./main { with_server }
@@ -89,5 +90,23 @@ test "a day that has begun may be corrected, and its stored times decide if it c
     expect office.delete("/days/2027-03-01").status() == 409
     expect put_day(office, "2027-03-01", "10:00").status() == 200
     expect office.delete("/days/2027-03-01").status() == 204
+  })
+}
+
+test "a day that's moved into the past just as it's removed is kept with those times" {
+  with_server(() => {
+    office = signed_in("office")
+    _ = put_day(office, "2027-03-01", "10:00")
+    statuses = simulate(only: [], () => tasks.map_index(2, i => {
+      if i == 0 {
+        office.delete("/days/2027-03-01").status()
+      } else {
+        put_day(office, "2027-03-01", "07:00").status()
+      }
+    }))
+
+    // If the removal came first, the other request added the day again.
+    expect statuses == [204, 200] or statuses == [409, 200]
+    expect office.get("/days").text_at("items.0.general_call") == "07:00"
   })
 }

@@ -96,7 +96,8 @@ test "minors who are held to the same time are in the order of their names" {
 test "a general call may push a minor's call before 00:00 or past 99:59, and the teacher is warned" {
   with_server(() => {
     (office, teacher, zoe) = two_days()
-    _ = office.delete("/days/2027-03-01")
+    set_clock("2027-03-01T06:00:00Z")
+    expect office.delete("/days/2027-03-01").status() == 204
     _ = put_day(office, "2027-03-02", wrap: "99:59")
     _ = put_minor_call(teacher, zoe, -420)
     _ = put_minor_call(teacher, post_minor(teacher, "Milo").text_at("id"), 5579)
@@ -223,7 +224,8 @@ test "a removed day takes its minors' calls with it, and its wrap stops counting
     _ = put_day(office, "2027-03-01", wrap: "25:30")
     expect listed(teacher) == ["13:30 Zoe, held"]
 
-    // The day before that one now decides, until it goes too.
+    // Neither has begun. The day before that one now decides, until it goes too.
+    set_clock("2027-02-28T06:00:00Z")
     expect office.delete("/days/2027-03-01").status() == 204
     expect teacher.get("/days/2027-03-01/minors").status() == 404
     expect listed(teacher) == ["08:00 Zoe, held"]

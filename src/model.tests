@@ -144,7 +144,13 @@ fn Shoot.take_step(edit self, step: Step) {
       now = when.minutes + if when.is_from_wrap { wrap } else { start }
       set_clock("{Date.friday.text}T00:00:00Z")
       move_clock(1m * now)
-      expect @office.delete(path).status() == 204
+      reply = @office.delete(path)
+      if start <= now < wrap + 7 * 1440 {
+        expect reply.status() == 409 and reply.text_at("code") == "day_begun"
+        return
+      }
+
+      expect reply.status() == 204
 
       // Whatever the rule for removing a day is, nobody may still be resting after it.
       expect now < start or @roll.all((_, minor) => wrap + minor.rest <= now)

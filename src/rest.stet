@@ -6,8 +6,9 @@ import ./day { Day }
 
 const minutes_per_day = 24 * 60
 
-// Up to a week.
-pub type RestMinutes = Int where 1 <= it <= 7 * minutes_per_day
+const longest_rest = 7 * minutes_per_day
+
+pub type RestMinutes = Int where 1 <= it <= longest_rest
 
 // Returns the latest wrap of the days before `day`, in minutes from the midnight that begins `day`,
 // on its clock. Returns none on the shoot's first day.
@@ -63,6 +64,16 @@ pub proof fn rest_is_never_cut_short(day: Day, shoot: [Day], rest: RestMinutes, 
       if is_before(other, day) { instant(day, call.minutes) - wrapped_at(other) >= rest }
     }
   }
+}
+
+// Returns true from the day's general call until the longest rest after its wrap has ended. Going
+// by the minors' own rests would tell the office about them.
+pub fn must_keep(day: Day, now: Moment) -> Bool {
+  claim result == may_owe_rest(day, now)
+
+  midnight = day.date.day_number() * minutes_per_day - day.utc_offset_minutes
+  minutes = now.micros().floor_div(60_000_000) - midnight
+  day.general_call.minutes <= minutes < day.wrap.minutes + longest_rest
 }
 
 // Says that this time is from 00:00 to the wrap of `day`, and that it leaves the whole rest after

@@ -108,6 +108,13 @@ def change_full_day(date):
     office.send("DELETE", f"/days/{date}", status=204)
 
 
+def keep_yesterday():
+    office = Client("office")
+    date = datetime.datetime.now(datetime.timezone.utc).date() - datetime.timedelta(days=1)
+    office.send("PUT", f"/days/{date}", {"general_call": "07:00", "wrap": "19:00", "utc_offset_minutes": 0})
+    assert office.send("DELETE", f"/days/{date}", status=409)["code"] == "day_begun"
+
+
 def wait_until_ready(server):
     for _ in range(600):
         assert server.poll() is None, "the server stopped"
@@ -136,6 +143,7 @@ try:
     fill_calls(date)
     fill_minors(day_before, date)
     change_full_day(date)
+    keep_yesterday()
 finally:
     server.terminate()
     server.wait()
