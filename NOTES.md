@@ -24,7 +24,7 @@
 ## Other rules
 
 - The service doesn't know anyone's age. A minor is whoever is on the teacher's roll, so a head mustn't enter one as crew.
-- The office's account and the teacher's can't read crew calls. The office can't make or remove the teacher's.
+- The office's account and the teacher's can't read crew calls. The office can't make, change or remove the teacher's.
 - If `OFFICE_NAME` or `TEACHER_NAME` isn't set, that post stays as it is, even if nobody holds it.
 - A head has one department, and a department may have several heads. Its calls stay when a head is removed. A head who loses their password is removed and added again.
 - Another department's call gets 404. A route for another kind of caller gets 403, whether or not its row exists.

@@ -80,11 +80,12 @@ Proved for every route, including any that's added later (src/main.stet and src/
 
 - A request only reaches the minors' tables once its caller has been found to be the set teacher. Whoever is found to be the teacher is let in, and only the server's settings appoint one.
 - Only appointing someone gets the library's permission to edit any account.
+- The office's account and the teacher's are made with the same role, and nothing calls the library's function for changing one.
 - The teacher's requests can't write to the days, the departments, the heads or the crew calls, so they can't copy a minor into those.
 - A head's request only reaches crew calls through a filter on one department, and only after the library has accepted the caller as a head of that department. That goes for searches, counts and pages too.
 - Only the office's requests write to the tables of days, departments and heads.
 
-These trust the server library to identify the caller, to apply that filter, and to refuse a statement that names a table directly. Looking up who holds the teacher's post or the office's is only tested. That the office's own permission stops short of the teacher's account rests on their having one role, which no claim states.
+These trust the server library to identify the caller, to apply that filter, and to refuse a statement that names a table directly. Looking up who holds the teacher's post or the office's is only tested. So is the library's refusal to let the office's own permission cover an account of that same role.
 
 They don't prove that no reply depends on a minor or on another department, since the database's own keys and rules, or a stored reply, could still tell. That's only tested:
 

@@ -78,6 +78,12 @@ claim never uses access.appoint except [sign_in.appoint_from_settings]
 // password could reset the teacher's.
 claim never uses members.allowed_by_app except [access.appoint]
 
+// The office's own permission only covers lower roles. So both posts get the same one, and no role
+// changes afterward.
+claim before members.add_admin_from_env_with(_, _, _, role, _) { role == access.post_role }
+claim never uses members.add_admin_from_env_with except [sign_in.appoint_from_settings]
+claim never uses members.set_role
+
 fn add_routes(edit router: http.Router<Text>) {
   sign_in.add_routes(edit router)
   days.add_routes(edit router)

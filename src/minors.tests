@@ -1,9 +1,10 @@
 import codec
+import server/db
 import server/scenarios { Reply, TestClient, anonymous, checkpoint, kill, start }
 import server/test_db
 import ./crew_calls { post_call }
 import ./days { put_day }
-import ./departments { new_head }
+import ./departments { new_head, post_department }
 import ./main { with_server }
 import ./sign_in { signed_in }
 
@@ -54,6 +55,33 @@ test "the office can't remove the teacher, and the teacher is neither the office
     expect office.delete("/heads/{id}").status() == 404
     expect put_day(teacher, "2027-03-01").status() == 403
     expect post_call(teacher, "Ada", 0).status() == 403
+    expect teacher.get("/minors").status() == 200
+  })
+}
+
+// Listing the teacher as a head takes the request past the route's own check, so that only the
+// office's permission stands in its way, as it would for a route that resets a password.
+test "the office's permission doesn't cover the teacher's account, whoever holds either post" {
+  with_server(() => {
+    (office_name, teacher_name) = (each("office", "relief"), each("teacher", "tutor"))
+    start([
+      "OFFICE_NAME={office_name}",
+      "OFFICE_PASSWORD={office_name}'s password",
+      "TEACHER_NAME={teacher_name}",
+      "TEACHER_PASSWORD={teacher_name}'s password",
+    ])
+
+    (office, teacher) = (signed_in(office_name), signed_in(teacher_name))
+    _ = post_department(office, "Grip")
+    with db.Pool = db.new_pool(), db.Db = test_db.of_scene() {
+      db.transaction(tx => tx.execute("""
+        insert into head (member_id, department_id, name)
+        select member_id, department.id, title from post, department where title = 'teacher'
+        """))
+    }
+
+    refused = office.delete("/heads/{office.get("/heads").text_at("items.0.id")}")
+    expect refused.status() == 403 and refused.text_at("code") == "outranked"
     expect teacher.get("/minors").status() == 200
   })
 }
