@@ -2,13 +2,7 @@
 
 ## Open questions about the spec
 
-- **Who sets up a shoot?** The spec names only heads and the set teacher. We added a production office, which keeps the days, the departments and the heads' accounts. It sees no minors.
-- **Whose wrap starts a minor's rest?** We use the day's wrap, whether or not that minor worked on it, since that never gives less rest than their own dismissal before it would.
-- **How long is the required rest?** It differs by age and place, so the teacher gives it for each minor.
-- **What if the wrap runs late after a minor's call is set?** We move the call to the end of the rest. Refusing the wrap would tell the office that there's a minor.
-- **Which day is "the previous day" after a day off?** Every earlier shooting day counts, and the latest wrap decides.
-- **May one crew call block a change to the general call?** It does, if it would fall before 00:00 or after 99:59. The office isn't told whose it is, and a wrap sent in the same request isn't saved. The alternative is to hold that call, as a minor's is.
-- **May the office know a head's password?** It chooses the first one, and can make itself a head's account, so it can reach any crew's calls. The alternative is to make heads' accounts from the settings, as the teacher's is.
+- **Has a day begun once a minor's earlier call has come?** Not until its general call. So a day with a 07:00 general call can be removed at 06:30, though a minor came at 05:00, and no rest then follows from it. Going by her call would tell the office that there's a minor. The alternative is to keep every day from its 00:00.
 
 ## Rules that must always hold
 
@@ -23,18 +17,21 @@
 
 ## Other rules
 
+- A production office keeps the days, the departments and the heads' accounts, and sees no minors.
 - The service doesn't know anyone's age. A minor is whoever is on the teacher's roll, so a head mustn't enter one as crew.
 - The office's account and the teacher's can't read crew calls. The office can't make, change or remove the teacher's.
+- The office chooses a head's first password, and can make itself a head's account, so it can reach any crew's calls that way.
 - If `OFFICE_NAME` or `TEACHER_NAME` isn't set, that post stays as it is, even if nobody holds it.
 - A head has one department, and a department may have several heads. Its calls stay when a head is removed. A head who loses their password is removed and added again.
 - Another department's call gets 404. A route for another kind of caller gets 403, whether or not its row exists.
 - A wrap can't be before its day's general call.
-- An offset that would put a call before 00:00 or after 99:59 gets 400. A general call that would do that to a crew call gets 409.
-- The office's changes are never refused for a minor's sake. A minor's call that they'd put before 00:00 is held until then, and one after the wrap has no time.
+- An offset that would put a call before 00:00 or after 99:59 gets 400. A general call that would do that to even one crew call gets 409. The office isn't told whose it is, and a wrap sent in the same request isn't saved.
+- The teacher gives each minor's rest, since it differs by age and place.
+- A rest starts at the day's wrap, whether or not that minor worked on the day. Every earlier shooting day counts, even across days off, and the latest wrap decides.
+- The office's changes are never refused for a minor's sake. A minor's call that they'd put in the rest or before 00:00 is held until the first minute that's allowed, and one after the wrap has no time.
 - A minor's call that's wrong in several ways gets the first of 400, `still_resting` and `after_wrap`. `still_resting` gives the earliest offset, unless the rest lasts past the wrap.
 - A held call goes back to its planned offset once that's allowed again.
 - A minor has at most one call on a day, and a change to their rest applies to all days, past ones too.
-- A day begins at its general call, even if somebody's call is earlier.
 - Removing a day removes all of its calls, and its wrap no longer counts toward a rest. Removing a minor removes their calls.
 - `role` and `location` match exactly. `search` matches any part of a name, a role or a location, and ignores the case of ASCII letters. Calls at the same time are in the order of their names, which may go by bytes, with Z before a.
 - A session ends 30 days after its sign-in, however much it's used. An account has up to 20, and one more ends the one that was used longest ago.
