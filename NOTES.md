@@ -28,7 +28,7 @@
 - An offset that would put a call before 00:00 or after 99:59 gets 400. A general call that would do that to even one crew call gets 409. The office isn't told whose it is, and a wrap sent in the same request isn't saved.
 - The teacher gives each minor's rest, since it differs by age and place.
 - A rest starts at the day's wrap, whether or not that minor worked on the day. Every earlier shooting day counts, even across days off, and the latest wrap decides.
-- The office's changes are never refused for a minor's sake. A minor's call that they'd put in the rest or before 00:00 is held until the first minute that's allowed, and one after the wrap has no time.
+- No change to a day or to a rest is refused because of a minor's call. One that it would put in the rest or before 00:00 is held until the first minute that's allowed, and one after the wrap has no time.
 - A minor's call that's wrong in several ways gets the first of 400, `still_resting` and `after_wrap`. `still_resting` gives the earliest offset, unless the rest lasts past the wrap.
 - A held call goes back to its planned offset once that's allowed again.
 - A minor has at most one call on a day, and a change to their rest applies to all days, past ones too.
