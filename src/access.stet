@@ -127,7 +127,7 @@ pub fn heads(office: Office) -> sql.Writable<Heads, sql.Everyone> {
 // It covers heads' accounts, and not the teacher's.
 pub fn Office.permission(self) -> members.Permission { members.as_staff(@staff) }
 
-// ## Crew calls
+// ## Crew lists and crew calls
 
 // A department head. Their department comes from their account, and never from the request.
 pub check Head { crew: owned.TenantOf<Crew> }
@@ -145,6 +145,27 @@ pub Head is verbs.Caller<Text> {
     (crew, _) = Heads.admit_in(edit tx, by.owner(), "{department_id}")
     Head { crew }
   }
+}
+
+pub type CrewMembers {}
+
+CrewMembers is tables.OfTenant {
+  Tenant = Crew
+  name = "crew_member"
+  tenant_column = "department_id"
+}
+
+pub CrewMembers is row_ids.Table {
+  Key = Uuid
+  fn column() -> row_ids.Column { CrewMembers.whole().ids_in("id") }
+}
+
+pub fn crew_members(head: Head) -> sql.Writable<CrewMembers> {
+  // These are the rows whose department_id is the head's. For an empty id, the library gives none.
+  claim result.untyped.is_table("crew_member".bytes, "department_id".bytes)
+  claim head.crew.id.is_empty() or result.untyped.filters_by([sql.tagged_text(head.crew.id.bytes)])
+
+  CrewMembers.writable(head.crew)
 }
 
 pub type CrewCalls {}

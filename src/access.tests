@@ -7,6 +7,7 @@ import server/request_search
 import server/scenarios { anonymous, checkpoint, fill_in_path, served_routes, set_peer }
 import server/test_db
 import server/two_worlds
+import ./crew { post_member }
 import ./crew_calls { post_call }
 import ./days { put_day, set_clock }
 import ./departments { new_head, post_department }
@@ -26,8 +27,11 @@ fn set_up_department(name: Str) -> Customer {
 
   head = new_head(office, name)
   for offset in [-30, 0] { _ = post_call(head, "{name}'s grip", offset) }
-  path = "/days/2027-03-01/calls"
-  _ = head.get("{path}?after={head.get("{path}?limit=1").text_at("next")}")
+  for _ in 0..2 { _ = post_member(head, "{name}'s rigger") }
+  for path in ["/days/2027-03-01/calls", "/crew"] {
+    _ = head.get("{path}?after={head.get("{path}?limit=1").text_at("next")}")
+  }
+
   Customer {
     people: [head],
     staff: [office, teacher],

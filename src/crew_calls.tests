@@ -2,6 +2,7 @@ import tasks
 import server/db
 import server/scenarios { Reply, TestClient }
 import server/test_db
+import ./crew { no_such_id }
 import ./days { put_day, set_clock }
 import ./departments { new_head, post_department, post_head }
 import ./main { with_server }
@@ -20,8 +21,6 @@ pub fn post_call(
   details = json.object().put("name", name).put("role", role).put("location", location)
   head.post("/days/{date}/calls", details.put("offset_minutes", offset).finish())
 }
-
-const no_such_id = "00000000-0000-4000-8000-000000000000"
 
 // Returns the office and a head, on a shoot whose general call on 2027-03-01 is 07:00.
 fn one_day() -> (TestClient, TestClient) {

@@ -96,5 +96,17 @@ pub Migrations is db.Schema {
         create index minor_call_by_minor on minor_call (minor_id)
         """,
     ),
+    db.step(
+      "create_crew_member",
+      """
+        create table crew_member (
+          id uuid primary key default gen_random_uuid(),
+          department_id bigint not null references department,
+          name text not null,
+          role text not null,
+          turnaround_minutes integer not null check (turnaround_minutes between 1 and 10080),
+          unique (department_id, name, id))
+        """,
+    ),
   ]
 }

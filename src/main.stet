@@ -15,6 +15,7 @@ import server/session
 import server/session_sql
 import server/tables
 import ./access
+import ./crew
 import ./crew_calls
 import ./database
 import ./days
@@ -34,11 +35,13 @@ claim never uses sql.any_owned except [
   access.departments,
   access.heads,
   access.Head.admit,
+  access.crew_members,
   access.crew_calls,
   access.minors,
   access.minor_calls,
   access.Departments.column,
   access.Heads.column,
+  access.CrewMembers.column,
   access.CrewCalls.column,
   access.Minors.column,
 ]
@@ -51,13 +54,18 @@ claim never uses tables.Shared.whole except [access.Minors.column]
 claim before access.minors(_) inside http.run_route { access.Teacher.admit returned _ }
 claim before access.minor_calls(_) inside http.run_route { access.Teacher.admit returned _ }
 
-// They can't copy anything from there to the days, departments, heads or crew calls.
+// They can't copy anything from there to the days, departments, heads, crew lists or crew calls.
 claim before access.editable_days(_) inside http.run_route { not access.Teacher.admit called }
 claim before access.departments(_) inside http.run_route { not access.Teacher.admit called }
 claim before access.heads(_) inside http.run_route { not access.Teacher.admit called }
+claim before access.crew_members(_) inside http.run_route { not access.Teacher.admit called }
 claim before access.crew_calls(_) inside http.run_route { not access.Teacher.admit called }
 
-// A request only reaches the crew calls of the head who was admitted for it.
+// A request only reaches the crew list and the crew calls of the head who was admitted for it.
+claim before access.crew_members(head) inside http.run_route {
+  any access.Head.admit returned admitted { identical(admitted, head) }
+}
+
 claim before access.crew_calls(head) inside http.run_route {
   any access.Head.admit returned admitted { identical(admitted, head) }
 }
@@ -88,6 +96,7 @@ fn add_routes(edit router: http.Router<Text>) {
   sign_in.add_routes(edit router)
   days.add_routes(edit router)
   departments.add_routes(edit router)
+  crew.add_routes(edit router)
   crew_calls.add_routes(edit router)
   minors.add_routes(edit router)
   minor_calls.add_routes(edit router)
