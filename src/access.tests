@@ -8,7 +8,7 @@ import server/scenarios { anonymous, checkpoint, fill_in_path, served_routes, se
 import server/test_db
 import server/two_worlds
 import ./crew { post_member }
-import ./crew_calls { post_call }
+import ./crew_calls { call_member, post_call }
 import ./days { put_day, set_clock }
 import ./departments { new_head, post_department }
 import ./main { with_server }
@@ -27,7 +27,8 @@ fn set_up_department(name: Str) -> Customer {
 
   head = new_head(office, name)
   for offset in [-30, 0] { _ = post_call(head, "{name}'s grip", offset) }
-  for _ in 0..2 { _ = post_member(head, "{name}'s rigger") }
+  _ = post_member(head, "{name}'s driver")
+  _ = call_member(head, post_member(head, "{name}'s rigger").text_at("id"), "2027-03-01")
   for path in ["/days/2027-03-01/calls", "/crew"] {
     _ = head.get("{path}?after={head.get("{path}?limit=1").text_at("next")}")
   }

@@ -54,6 +54,7 @@ fn add_member(head: Head, edit tx: Tx, new: Details) -> Created<Member> {
     """)))
 }
 
+// The database gives a new name to their calls too.
 fn change_member(
   head: Head,
   edit tx: Tx,
@@ -72,6 +73,8 @@ fn change_member(
   after
 }
 
+// Their calls stay, as calls by name.
 fn remove_member(head: Head, edit tx: Tx, id: Id<CrewMembers>) {
+  tx.execute("update {access.crew_calls(head)} set crew_id = null where crew_id = {id}")
   tx.must_change("delete from {access.crew_members(head)} where id = {id}")
 }

@@ -11,8 +11,9 @@ import server/owned
 import server/row
 import server/row_ids { Id }
 import server/verbs { Verbs }
-import ./access { CrewCalls, Head }
+import ./access { CrewCalls, CrewMembers, Head }
 import ./call_time { CallTime, Offset }
+import ./crew
 import ./day { Day }
 import ./days
 import ./label { Label }
@@ -31,17 +32,24 @@ pub fn add_routes(edit router: http.Router<Text>) {
 // What a head may set.
 data Details is Json, Row { name: Label, role: Label, location: Label, offset_minutes: Offset }
 
-data Call is Row { id: Id<CrewCalls>, date: Date, details: Details }
+// `crew_id` is none for a call by name.
+data Call is Row { id: Id<CrewCalls>, date: Date, crew_id: Id<CrewMembers>?, details: Details }
 
-data CallView is Json {
+data CallView {
   id: Id<CrewCalls>,
   date: Date,
+  crew_id: Id<CrewMembers>?,
   name: Text,
   role: Text,
   location: Text,
   offset_minutes: Int,
   call_time: CallTime,
 }
+
+CallView is Json { writes_null = true }
+
+// A call outlasts its member, so a repeat still gets the first reply once they're removed.
+CallView is row_ids.Searchable { skip crew_id }
 
 fn Call.view(self, day: Day) -> CallView {
   // Both come from the database, so this is checked on every call.
@@ -51,6 +59,7 @@ fn Call.view(self, day: Day) -> CallView {
   claim if succeeds { is_timed_by(result, day) }
   claim if succeeds {
     result.id == @id
+      and result.crew_id == @crew_id
       and result.name == @details.name
       and result.role == @details.role
       and result.location == @details.location
@@ -59,6 +68,7 @@ fn Call.view(self, day: Day) -> CallView {
   CallView {
     id: @id,
     date: @date,
+    crew_id: @crew_id,
     name: @details.name,
     role: @details.role,
     location: @details.location,
@@ -78,19 +88,55 @@ spec fn is_timed_by_its_day(shown: CallView) -> Bool {
   any days.find returned day { is_timed_by(shown, day) }
 }
 
-fn add_call(head: Head, edit tx: Tx, date: Date, new: Details) -> Created<CallView> {
+data NewCall is Json {
+  name: Label?,
+  crew_id: Id<CrewMembers>?,
+  role: Label?,
+  location: Label,
+  offset_minutes: Offset,
+}
+
+// Returns the call's name and role. Fails with 400 unless it has a `crew_id`, or else both of
+// those.
+fn NewCall.name_and_role(self, edit tx: Tx, head: Head) -> (Label, Label) {
+  id = @crew_id
+    else return (
+      error.check_field("name", @name, "is needed, unless there's a crew_id"),
+      error.check_field("role", @role, "is needed, unless there's a crew_id"),
+    )
+
+  if @name is not none { fail name_is_the_members() }
+  member = crew.find(edit tx, head, id)
+  (member.name, @role else member.role)
+}
+
+fn name_is_the_members() -> error.Error {
+  error.with_field(error.bad_request("can't be given for a member's call"), "name")
+}
+
+fn add_call(head: Head, edit tx: Tx, date: Date, new: NewCall) -> Created<CallView> {
   claim if succeeds { is_timed_by_its_day(result.value) }
 
-  (day, calls) = (days.find(edit tx, date), access.crew_calls(head))
-  if row.required(tx.one<Int>("select count(*) from {calls} where date = {date}")) >= max_calls {
-    fail error.conflict("a department may have {max_calls} calls on a day", code: "full")
-  }
+  (name, role) = new.name_and_role(edit tx, head)
+  day = days.find(edit tx, date)
+  if count_calls(edit tx, head, date) >= max_calls { fail day_is_full() }
+  _ = day.call_at(new.offset_minutes)  // This refusal comes before already_called.
 
-  call = row.required(tx.execute_one<Call>("""
-    insert into {calls} (date, name, role, location, offset_minutes)
-    values ({date}, {new.name}, {new.role}, {new.location}, {new.offset_minutes}) returning *
-    """))
+  call = tx.execute_one<Call>("""
+    insert into {access.crew_calls(head)} (date, crew_id, name, role, location, offset_minutes)
+    values ({date}, {new.crew_id}, {name}, {role}, {new.location}, {new.offset_minutes})
+    on conflict (department_id, crew_id, date) where crew_id is not null do nothing returning *
+    """)
+    else fail error.conflict("that member already has a call that day", code: "already_called")
   Created(call.view(day))
+}
+
+fn count_calls(edit tx: Tx, head: Head, date: Date) -> Int {
+  row.required(tx.one<Int>("select count(*) from {access.crew_calls(head)} where date = {date}"))
+}
+
+fn day_is_full() -> error.Error {
+  error.conflict("a department may have {max_calls} calls on a day", code: "full")
 }
 
 // Here and below, another department's call gets 404, as if it didn't exist.
@@ -101,11 +147,21 @@ fn show_call(head: Head, edit tx: Tx, id: Id<CrewCalls>) -> CallView {
   call.view(days.find(edit tx, call.date))
 }
 
-fn change_call(head: Head, edit tx: Tx, id: Id<CrewCalls>, patch: http.Patch<Details>) -> CallView {
+fn change_call(
+  head: Head,
+  edit tx: Tx,
+  id: Id<CrewCalls>,
+  sent: http.Later<json.Doc>,
+  patch: http.Patch<Details>,
+) -> CallView {
   claim if succeeds { is_timed_by_its_day(result) }
 
   calls = access.crew_calls(head)
   before = error.found(tx.find<Call>(calls, id))
+  if before.crew_id is not none and sent.read().root().get("name") is not none {
+    fail name_is_the_members()
+  }
+
   after = Call { ..copy before, details: patch.applied_to(before.details) }
   tx.save(calls, before, after)
   after.view(days.find(edit tx, after.date))
@@ -158,6 +214,7 @@ fn calls_table(calls: sql.Rows<CrewCalls>) -> db_query.Table {
     fields: [
       db_query.column("id", :uuid),
       db_query.column("date", :date),
+      db_query.column("crew_id", :uuid),
       db_query.column("name", :text),
       db_query.column("role", :text),
       db_query.column("location", :text),

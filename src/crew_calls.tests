@@ -1,11 +1,12 @@
+import sql { Sql }
 import tasks
 import server/db
 import server/scenarios { Reply, TestClient }
 import server/test_db
-import ./crew { no_such_id }
+import ./crew { no_such_id, post_member }
 import ./days { put_day, set_clock }
 import ./departments { new_head, post_department, post_head }
-import ./main { with_server }
+import ./main { with_server, with_upgraded_server }
 import ./sign_in { signed_in }
 
 with scenarios
@@ -297,5 +298,207 @@ test "a department's calls stay when its head is removed, and don't follow that 
 
     _ = post_head(office, "gil", account.int_at("items.0.department_id"))
     expect listed(signed_in("gil"), "") == ["07:00 Ada"]
+  })
+}
+
+// ## Members' calls
+
+pub fn call_member(
+  head: TestClient,
+  id: Str,
+  date: Str,
+  offset: Int = 0,
+  location: Str = "Quarry",
+) -> Reply {
+  details = json.object().put("crew_id", id).put("location", location)
+  head.post("/days/{date}/calls", details.put("offset_minutes", offset).finish())
+}
+
+const first = "2027-03-01"
+const second = "2027-03-02"
+const third = "2027-03-03"
+
+// Gus is Grip's head, and `ada` and `bo` are its members' ids.
+data Shoot { office: TestClient, gus: TestClient, ada: Text, bo: Text }
+
+fn three_days() -> Shoot {
+  (office, gus) = one_day()
+  for date in [second, third] { expect put_day(office, date).status() == 200 }
+  ada = post_member(gus, "Ada", "Rigger", 600).text_at("id")
+  bo = post_member(gus, "Bo", "Dolly Grip", 720).text_at("id")
+  Shoot { office, gus, ada, bo }
+}
+
+fn second_head(office: TestClient) -> TestClient {
+  _ = post_head(office, "gil", office.get("/heads").int_at("items.0.department_id"))
+  signed_in("gil")
+}
+
+// Returns a call at Quarry as JSON, with these fields too.
+fn call_with(fields: [(Str, Str)], offset: Int = 0) -> Text {
+  var call = json.object().put("location", "Quarry").put("offset_minutes", offset)
+  for (name, value) in fields { call = call.put(name, value) }
+  call.finish()
+}
+
+test "a member is called once on a day, with their name and role" {
+  with_server(() => {
+    Shoot { office, gus, ada, bo } = three_days()
+    added = call_member(gus, ada, first, -45)
+    expect added.status() == 201 and added.text_at("crew_id") == ada
+    expect added.text_at("name") == "Ada" and added.text_at("role") == "Rigger"
+    expect added.text_at("call_time") == "06:15"
+    expect gus.get("/calls/{added.text_at("id")}").body == added.body
+
+    again = call_member(gus, ada, first, -45)
+    expect again.status() == 409 and again.text_at("code") == "already_called"
+    path = "/days/{first}/calls"
+    expect gus.post(path, call_with([("crew_id", ada), ("name", "Ada")], -45)).status() == 400
+    by_name = post_call(gus, "Ada", 0)
+    expect by_name.status() == 201 and by_name.json_at("crew_id") == "null"
+    expect gus.post(path, call_with([("crew_id", bo), ("role", "Driver")])).text_at("role")
+      == "Driver"
+    expect call_member(gus, ada, second).status() == 201
+
+    cam = new_head(office, "cam")
+    theirs = call_member(cam, ada, first)
+    expect theirs.status() == 404 and theirs.body == call_member(cam, no_such_id, first).body
+    expect cam.delete("/crew/{ada}").status() == 404
+    expect gus.get("/calls/{added.text_at("id")}").body == added.body
+  })
+}
+
+test "a call's other refusals come before already_called" {
+  with_server(() => {
+    Shoot { gus, ada, .. } = three_days()
+    _ = call_member(gus, ada, first)
+    expect call_member(gus, ada, first, -421).text_at("field") == "offset_minutes"
+    expect call_member(gus, ada, "2027-03-09").status() == 404
+    expect call_member(gus, no_such_id, first, -421).status() == 404
+
+    // A bad body is refused even before the day is looked for.
+    for date in [first, "2027-03-09"] {
+      for (field, body) in [
+        ("name", call_with([("role", "Grip")])),
+        ("name", call_with([("crew_id", ada), ("name", "Ada"), ("role", "Grip")])),
+        ("role", call_with([("name", "Ada")])),
+        ("crew_id", call_with([("crew_id", "Ada")])),
+      ] {
+        reply = gus.post("/days/{date}/calls", body)
+        expect reply.status() == 400 and reply.text_at("field") == field
+      }
+    }
+
+    nulls = `{"crew_id":null,"name":"Cy","role":"Grip","location":"Quarry","offset_minutes":0}`
+    expect gus.post("/days/{first}/calls", nulls).status() == 201
+  })
+}
+
+test "a member's calls follow their name but not their role, and stay when they're removed" {
+  with_server(() => {
+    Shoot { gus, ada, bo, .. } = three_days()
+    path = "/calls/{call_member(gus, ada, first).text_at("id")}"
+    _ = call_member(gus, bo, first)
+    expect gus.patch("/crew/{ada}", `{"name":"Zed","role":"Key Grip"}`).status() == 200
+    expect listed(gus, "") == ["07:00 Bo", "07:00 Zed"]
+    expect gus.get(path).text_at("role") == "Rigger"
+    expect listed(gus, "search=zed") == ["07:00 Zed"] and listed(gus, "search=ada").is_empty()
+    expect gus.patch(path, `{"name":"Ada"}`).status() == 400
+    expect call_member(gus, ada, third).text_at("role") == "Key Grip"
+
+    expect gus.delete("/crew/{ada}").status() == 204
+    kept = gus.get(path)
+    expect kept.text_at("name") == "Zed" and kept.json_at("crew_id") == "null"
+    expect gus.get("/days/{first}/calls").text_at("items.0.crew_id") == bo
+    expect gus.patch(path, `{"name":"Ada"}`).text_at("name") == "Ada"
+    expect call_member(gus, ada, second).status() == 404
+  })
+}
+
+test "a patch can't name a member's call, or change whose any call is" {
+  with_server(() => {
+    Shoot { gus, ada, bo, .. } = three_days()
+    members = "/calls/{call_member(gus, ada, first).text_at("id")}"
+    by_name = "/calls/{post_call(gus, "Bo", 0).text_at("id")}"
+    for body in [`{"name":"Ada"}`, `{"name":null}`] {
+      expect gus.patch(members, body).text_at("field") == "name"
+    }
+
+    for body in [json.object().put("crew_id", bo).finish(), `{"crew_id":null}`] {
+      for path in [copy members, copy by_name] { expect gus.patch(path, body).status() == 400 }
+    }
+
+    for body in ["", "[]", "\{"] { expect gus.patch(members, body).status() == 400 }
+    merging = gus.with_header("content-type", "application/merge-patch+json")
+    changed = merging.patch(members, `{"role":"Driver","location":"Beach","offset_minutes":5}`)
+    expect changed.text_at("role") == "Driver" and changed.text_at("location") == "Beach"
+    expect changed.text_at("call_time") == "07:05" and changed.text_at("crew_id") == ada
+  })
+}
+
+test "a retry of a member's call gets the first reply, even once they're removed" {
+  with_server(() => {
+    Shoot { gus, ada, .. } = three_days()
+    retrying = gus.with_header("idempotency-key", "k")
+    added = call_member(retrying, ada, first)
+    expect call_member(retrying, ada, first).body == added.body
+    expect gus.delete("/crew/{ada}").status() == 204
+    expect call_member(retrying, ada, first).body == added.body
+  })
+}
+
+test "when two heads call one member at once, only one call is made" {
+  with_server(() => {
+    Shoot { office, gus, ada, .. } = three_days()
+    heads = [copy gus, second_head(office)]
+    replies = simulate(only: [], () => tasks.map(heads, head => call_member(head, ada, first)))
+    expect replies.map(reply => reply.status()).sorted() == [201, 409]
+    expect replies.any(reply => reply.contains("already_called"))
+    expect listed(gus, "") == ["07:00 Ada"]
+  })
+}
+
+test "a member who's renamed or removed just as they're called leaves a call that agrees" {
+  with_server(() => {
+    Shoot { office, gus, ada, .. } = three_days()
+    (gil, is_removed) = (second_head(office), each(false, true))
+    statuses = simulate(only: [], () => tasks.map_index(2, i => {
+      if i == 0 {
+        call_member(gus, ada, first).status()
+      } else if is_removed {
+        gil.delete("/crew/{ada}").status()
+      } else {
+        gil.patch("/crew/{ada}", `{"name":"Zed"}`).status()
+      }
+    }))
+
+    if not is_removed {
+      expect statuses == [201, 200] and listed(gus, "") == ["07:00 Zed"]
+    } else if statuses == [201, 204] {
+      expect gus.get("/days/{first}/calls").json_at("items.0.crew_id") == "null"
+    } else {
+      expect statuses == [404, 204] and listed(gus, "").is_empty()
+    }
+  })
+}
+
+test "a call that was stored before there were crew lists is a call by name" {
+  rows: [Sql] = [
+    "insert into shoot_day values ('2027-03-01', '07:00', '19:00', 0)",
+    "insert into department (id, name) values (7, 'Grip')",
+    """
+      insert into crew_call (department_id, date, name, role, location, offset_minutes)
+      values (7, '2027-03-01', 'Ada', 'Rigger', 'Quarry', -45)
+      """,
+  ]
+  with_upgraded_server(11, rows, () => {
+    _ = post_head(signed_in("office"), "gus", 7)
+    gus = signed_in("gus")
+    expect call_member(gus, post_member(gus, "Ada").text_at("id"), first).status() == 201
+    expect listed(gus, "") == ["06:15 Ada", "07:00 Ada"]
+
+    path = "/calls/{gus.get("/days/{first}/calls").text_at("items.0.id")}"
+    renamed = gus.patch(path, `{"name":"Ava"}`)
+    expect renamed.text_at("name") == "Ava" and renamed.json_at("crew_id") == "null"
   })
 }

@@ -108,5 +108,23 @@ pub Migrations is db.Schema {
           unique (department_id, name, id))
         """,
     ),
+    // A member's call has a copy of their name, which the key keeps current. So a day's list
+    // searches and sorts it like any other call's.
+    db.step(
+      "add_crew_call_member",
+      """
+        alter table crew_call add column crew_id uuid,
+          add constraint crew_call_member foreign key (department_id, name, crew_id)
+            references crew_member (department_id, name, id) on update cascade not valid
+        """,
+    ),
+    db.step("check_crew_call_member", "alter table crew_call validate constraint crew_call_member"),
+    db.step(
+      "index_crew_call_by_member",
+      """
+        create unique index concurrently if not exists crew_call_by_member
+          on crew_call (department_id, crew_id, date) where crew_id is not null
+        """,
+    ),
   ]
 }
