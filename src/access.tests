@@ -8,7 +8,7 @@ import server/scenarios { anonymous, checkpoint, fill_in_path, served_routes, se
 import server/test_db
 import server/two_worlds
 import ./crew { post_member }
-import ./crew_calls { call_member, post_call }
+import ./crew_calls { call_member, copy_day, post_call }
 import ./days { put_day, set_clock }
 import ./departments { new_head, post_department }
 import ./main { with_server }
@@ -23,12 +23,14 @@ fn set_up_department(name: Str) -> Customer {
 
   // The day hasn't begun, so the searches can remove it too.
   _ = put_day(office, "2027-03-01", "12:00")
+  _ = put_day(office, "2027-03-02")
   _ = put_minor_call(teacher, post_minor(teacher, "{name}'s minor").text_at("id"), 0, "2027-03-01")
 
   head = new_head(office, name)
   for offset in [-30, 0] { _ = post_call(head, "{name}'s grip", offset) }
   _ = post_member(head, "{name}'s driver")
   _ = call_member(head, post_member(head, "{name}'s rigger").text_at("id"), "2027-03-01")
+  _ = copy_day(head, "2027-03-01", "2027-03-02")
   for path in ["/days/2027-03-01/calls", "/crew"] {
     _ = head.get("{path}?after={head.get("{path}?limit=1").text_at("next")}")
   }
@@ -194,5 +196,24 @@ test "a head can't tell that another department has a call" {
     _ = worlds.secretly(owner: cam, outsiders: [gus, anonymous()], () => post_call(cam, "Bo", 0))
     _ = post_call(gus, "Cy", 30)
     worlds.also_get(["/days/2027-03-01/calls?search=bo", "/days/2027-03-01/calls?limit=1"])
+  })
+}
+
+test "a head can't tell that another department has a member, or has called them" {
+  set_time_limit(5m)
+  two_worlds.run(with_server, worlds => {
+    office = signed_in("office")
+    for date in ["2027-03-01", "2027-03-02"] { _ = put_day(office, date) }
+    (gus, cam) = (new_head(office, "gus"), new_head(office, "cam"))
+    _ = worlds.secretly(owner: cam, outsiders: [gus], () => {
+      added = post_member(cam.with_header("idempotency-key", "k"), "Bo")
+      expect call_member(cam, added.text_at("id"), "2027-03-01").status() == 201
+      added
+    })
+
+    bo = post_member(gus.with_header("idempotency-key", "k"), "Bo").text_at("id")
+    _ = call_member(gus, bo, "2027-03-02", -420)
+    _ = copy_day(gus, "2027-03-01", "2027-03-02")
+    worlds.also_get(["/crew?limit=1"])
   })
 }

@@ -24,6 +24,7 @@ const max_calls = 10_000
 pub fn add_routes(edit router: http.Router<Text>) {
   router.query("GET /days/:date/calls", list_calls)
   router.change("POST /days/:date/calls", add_call)
+  router.change("POST /days/:date/calls/copy", copy_calls)
   router.query("GET /calls/:id", show_call)
   router.change("PATCH /calls/:id", change_call)
   router.change("DELETE /calls/:id", remove_call)
@@ -169,6 +170,41 @@ fn change_call(
 
 fn remove_call(head: Head, edit tx: Tx, id: Id<CrewCalls>) {
   tx.must_change("delete from {access.crew_calls(head)} where id = {id}")
+}
+
+// ## Copying a day
+
+// A `location` replaces the one in every copy.
+data CopyRequest is Json { from: Date, location: Label? }
+
+data CopyCounts is Json { copied: Int, skipped: Int }
+
+fn copy_calls(head: Head, edit tx: Tx, date: Date, request: CopyRequest) -> CopyCounts {
+  if request.from == date {
+    fail error.with_field(error.bad_request("must be another date"), "from")
+  }
+
+  day = days.find(edit tx, date)
+  _ = days.find(edit tx, request.from)
+  calls = access.crew_calls(head)
+  originals = calls.read_only().where("""
+    date = {request.from} and crew_id is not null and not exists (
+      select 1 from {calls} other where other.date = {date} and other.crew_id = crew_call.crew_id)
+    """)
+
+  offsets = tx.all<Offset>("select offset_minutes from {originals}")
+  if count_calls(edit tx, head, date) + offsets.size > max_calls { fail day_is_full() }
+  if offsets.any(offset => day.general_call.plus(offset) is none) {
+    fail error.bad_request("that would put a call before 00:00 or after 99:59")
+  }
+
+  skipped = count_calls(edit tx, head, request.from) - offsets.size
+  tx.execute("""
+    insert into {calls} (date, crew_id, name, role, location, offset_minutes)
+    select {date}::date, crew_id, name, role, coalesce({request.location}, location), offset_minutes
+    from {originals}
+    """)
+  CopyCounts { copied: offsets.size, skipped }
 }
 
 // ## A day's list
