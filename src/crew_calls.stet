@@ -17,6 +17,7 @@ import ./crew
 import ./day { Day }
 import ./days
 import ./label { Label }
+import ./turnaround { Worked }
 
 // For one department on one day.
 const max_calls = 10_000
@@ -45,6 +46,7 @@ data CallView {
   location: Text,
   offset_minutes: Int,
   call_time: CallTime,
+  short_by_minutes: Int?,
 }
 
 CallView is Json { writes_null = true }
@@ -52,7 +54,7 @@ CallView is Json { writes_null = true }
 // A call outlasts its member, so a repeat still gets the first reply once they're removed.
 CallView is row_ids.Searchable { skip crew_id }
 
-fn Call.view(self, day: Day) -> CallView {
+fn Call.view(self, day: Day, ends: turnaround.Ends) -> CallView {
   // Both come from the database, so this is checked on every call.
   require day.date == @date
   claim succeeds == (0 <= day.general_call.minutes + @details.offset_minutes < 100 * 60)
@@ -75,6 +77,9 @@ fn Call.view(self, day: Day) -> CallView {
     location: @details.location,
     offset_minutes: @details.offset_minutes,
     call_time: day.call_at(@details.offset_minutes),
+    short_by_minutes: @crew_id.map(
+      id => turnaround.short_by(ends, id, day, @details.offset_minutes)
+    ),
   }
 }
 
@@ -84,9 +89,44 @@ spec fn is_timed_by(shown: CallView, day: Day) -> Bool {
     and shown.call_time.minutes == day.general_call.minutes + shown.offset_minutes
 }
 
-// The same, of a day that the handler has loaded.
-spec fn is_timed_by_its_day(shown: CallView) -> Bool {
-  any days.find returned day { is_timed_by(shown, day) }
+// Says that a call by name has no `short_by_minutes`, and that a member's is exactly right for
+// their earlier calls, which have been loaded.
+spec fn is_flagged_exactly(shown: CallView, day: Day) -> Bool {
+  if shown.crew_id is some(id) {
+    any earlier_calls(_, _, date, members) returned earlier {
+      date == day.date
+        and members.has(id)
+        and shown.short_by_minutes is some(short)
+        and turnaround.is_short_by(short, id, day, shown.offset_minutes, earlier)
+    }
+  } else {
+    shown.short_by_minutes is none
+  }
+}
+
+// Both of those, of a day that the handler has loaded.
+spec fn is_right_for_its_day(shown: CallView) -> Bool {
+  any days.find returned day { is_timed_by(shown, day) and is_flagged_exactly(shown, day) }
+}
+
+// Returns the calls whose turnarounds could still be running for these members on `date`.
+fn earlier_calls(edit tx: Tx, head: Head, date: Date, members: [Id<CrewMembers>]) -> List<Worked> {
+  if members.is_empty() { return [] }
+  tx.all<Worked>("""
+    select crew_id, turnaround_minutes, offset_minutes, shoot_day.*
+    from {access.crew_calls(head)}
+      join {access.crew_members(head)} on crew_member.id = crew_id
+      join {access.days()} using (date)
+    where crew_id = any({members})
+      and date >= {date}::date - {turnaround.days_back}::int and date < {date}
+    """)
+}
+
+// Returns calls of one day as a head sees them.
+fn views(edit tx: Tx, head: Head, day: Day, calls: [Call]) -> List<CallView> {
+  earlier = earlier_calls(edit tx, head, day.date, calls.filter_map(call => call.crew_id))
+  ends = turnaround.ends_for(day, earlier)
+  calls.map(call => call.view(day, ends))
 }
 
 data NewCall is Json {
@@ -116,7 +156,7 @@ fn name_is_the_members() -> error.Error {
 }
 
 fn add_call(head: Head, edit tx: Tx, date: Date, new: NewCall) -> Created<CallView> {
-  claim if succeeds { is_timed_by_its_day(result.value) }
+  claim if succeeds { is_right_for_its_day(result.value) }
 
   (name, role) = new.name_and_role(edit tx, head)
   day = days.find(edit tx, date)
@@ -129,7 +169,7 @@ fn add_call(head: Head, edit tx: Tx, date: Date, new: NewCall) -> Created<CallVi
     on conflict (department_id, crew_id, date) where crew_id is not null do nothing returning *
     """)
     else fail error.conflict("that member already has a call that day", code: "already_called")
-  Created(call.view(day))
+  Created(views(edit tx, head, day, [call])[0])
 }
 
 fn count_calls(edit tx: Tx, head: Head, date: Date) -> Int {
@@ -142,10 +182,11 @@ fn day_is_full() -> error.Error {
 
 // Here and below, another department's call gets 404, as if it didn't exist.
 fn show_call(head: Head, edit tx: Tx, id: Id<CrewCalls>) -> CallView {
-  claim if succeeds { is_timed_by_its_day(result) }
+  claim if succeeds { is_right_for_its_day(result) }
 
   call = error.found(tx.find<Call>(access.crew_calls(head), id))
-  call.view(days.find(edit tx, call.date))
+  day = days.find(edit tx, call.date)
+  views(edit tx, head, day, [call])[0]
 }
 
 fn change_call(
@@ -155,7 +196,7 @@ fn change_call(
   sent: http.Later<json.Doc>,
   patch: http.Patch<Details>,
 ) -> CallView {
-  claim if succeeds { is_timed_by_its_day(result) }
+  claim if succeeds { is_right_for_its_day(result) }
 
   calls = access.crew_calls(head)
   before = error.found(tx.find<Call>(calls, id))
@@ -165,7 +206,8 @@ fn change_call(
 
   after = Call { ..copy before, details: patch.applied_to(before.details) }
   tx.save(calls, before, after)
-  after.view(days.find(edit tx, after.date))
+  day = days.find(edit tx, after.date)
+  views(edit tx, head, day, [after])[0]
 }
 
 fn remove_call(head: Head, edit tx: Tx, id: Id<CrewCalls>) {
@@ -234,14 +276,16 @@ fn list_calls(
   }
 
   claim if succeeds {
-    every shown in result.items { is_timed_by(shown, result.day) }
+    every shown in result.items {
+      is_timed_by(shown, result.day) and is_flagged_exactly(shown, result.day)
+    }
   }
 
   (day, calls) = (days.find(edit tx, date), access.crew_calls(head).read_only())
   query = db_query.build("calls", search.filter(date), search.order(), _ => calls_table(calls))
   total = row.required(tx.one<Int>(query.select_count()))
   page = query.page_in<Call>(edit tx, paging.page())
-  CallList { day, total, items: page.items.map(call => call.view(day)), next: page.next }
+  CallList { day, total, items: views(edit tx, head, day, page.items), next: page.next }
 }
 
 fn calls_table(calls: sql.Rows<CrewCalls>) -> db_query.Table {

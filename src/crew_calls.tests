@@ -349,7 +349,7 @@ test "a member is called once on a day, with their name and role" {
     added = call_member(gus, ada, first, -45)
     expect added.status() == 201 and added.text_at("crew_id") == ada
     expect added.text_at("name") == "Ada" and added.text_at("role") == "Rigger"
-    expect added.text_at("call_time") == "06:15"
+    expect added.text_at("call_time") == "06:15" and added.int_at("short_by_minutes") == 0
     expect gus.get("/calls/{added.text_at("id")}").body == added.body
 
     again = call_member(gus, ada, first, -45)
@@ -358,6 +358,7 @@ test "a member is called once on a day, with their name and role" {
     expect gus.post(path, call_with([("crew_id", ada), ("name", "Ada")], -45)).status() == 400
     by_name = post_call(gus, "Ada", 0)
     expect by_name.status() == 201 and by_name.json_at("crew_id") == "null"
+    expect by_name.json_at("short_by_minutes") == "null"
     expect gus.post(path, call_with([("crew_id", bo), ("role", "Driver")])).text_at("role")
       == "Driver"
     expect call_member(gus, ada, second).status() == 201
@@ -411,6 +412,7 @@ test "a member's calls follow their name but not their role, and stay when they'
     expect gus.delete("/crew/{ada}").status() == 204
     kept = gus.get(path)
     expect kept.text_at("name") == "Zed" and kept.json_at("crew_id") == "null"
+    expect kept.json_at("short_by_minutes") == "null"
     expect gus.get("/days/{first}/calls").text_at("items.0.crew_id") == bo
     expect gus.patch(path, `{"name":"Ada"}`).text_at("name") == "Ada"
     expect call_member(gus, ada, second).status() == 404
@@ -583,6 +585,7 @@ test "a refused copy copies nothing" {
     _ = put_day(office, second, "00:45")
     expect counts(copy_day(gus, first, second)) == (2, 0)
     expect sheet(gus, second) == ["00:00 Ada, Rigger, Quarry", "01:15 Bo, Dolly Grip, Quarry"]
+    expect shorts(gus, second) == ["Ada 300", "Bo 345"]
   })
 }
 
@@ -644,6 +647,97 @@ test "when a member is called just as their day is copied, one of the two makes 
     } else {
       expect counts(replies[0]) == (0, 1) and replies[1].status() == 201
       expect sheet(gus, second) == ["07:30 Ada, Rigger, Quarry"]
+    }
+  })
+}
+
+// ## Turnaround
+
+// Returns each call's name and how short it is, and checks that it reads the same by itself.
+fn shorts(head: TestClient, date: Str) -> List<Text> {
+  calls_on(head, date).map(call => {
+    expect json.decode<CallView>(head.get("/calls/{call.id}").body) == call
+    "{call.name} {call.short_by_minutes.map(short => "{short}") else "null"}"
+  })
+}
+
+test "a late wrap makes a call short, for those who worked that day, and doesn't move it" {
+  with_server(() => {
+    Shoot { office, gus, ada, bo } = three_days()
+    _ = call_member(gus, ada, first)
+    path = "/calls/{call_member(gus, ada, second, -45).text_at("id")}"
+    _ = call_member(gus, bo, second, -45)
+    expect shorts(gus, second) == ["Ada 0", "Bo 0"]
+
+    expect put_day(office, first, wrap: "25:30").status() == 200
+    expect shorts(gus, second) == ["Ada 315", "Bo 0"]
+    expect gus.get(path).text_at("call_time") == "06:15"
+    expect gus.patch(path, `{"offset_minutes":269}`).int_at("short_by_minutes") == 1
+    expect gus.patch(path, `{"offset_minutes":270}`).int_at("short_by_minutes") == 0
+  })
+}
+
+test "a turnaround starts at the latest finish, which may be a call after the wrap" {
+  with_server(() => {
+    Shoot { office, gus, ada, bo } = three_days()
+    late = call_member(gus, bo, first, 960)
+    added = call_member(gus, bo, second)
+    expect late.text_at("call_time") == "23:00"
+    expect added.status() == 201 and added.int_at("short_by_minutes") == 240
+    expect gus.delete("/calls/{late.text_at("id")}").status() == 204
+    expect shorts(gus, second) == ["Bo 0"]
+
+    for date in [first, second, third] { _ = call_member(gus, ada, date) }
+    expect put_day(office, first, wrap: "50:00").status() == 200
+    expect shorts(gus, first) == ["Ada 0"]
+    expect shorts(gus, second) == ["Ada 1740", "Bo 0"]
+    expect shorts(gus, third) == ["Ada 300"]
+  })
+}
+
+test "a turnaround counts real minutes, and follows a change to the member" {
+  with_server(() => {
+    Shoot { office, gus, bo, .. } = three_days()
+    _ = put_day(office, first, utc_offset: -480)
+    _ = put_day(office, second, utc_offset: -420)
+    for date in [first, second] { _ = call_member(gus, bo, date) }
+    expect shorts(gus, second) == ["Bo 60"]
+    expect gus.patch("/crew/{bo}", `{"turnaround_minutes":661}`).status() == 200
+    expect shorts(gus, second) == ["Bo 1"]
+    expect gus.patch("/crew/{bo}", `{"turnaround_minutes":660}`).status() == 200
+    expect shorts(gus, second) == ["Bo 0"]
+  })
+}
+
+test "only a member's own calls count, and only while their day is kept" {
+  with_server(() => {
+    Shoot { office, gus, ada, .. } = three_days()
+    _ = put_day(office, second, wrap: "25:30")
+    _ = post_call(gus, "Ada", 0, date: second)
+    _ = call_member(gus, post_member(gus, "Ada").text_at("id"), second)
+    _ = call_member(gus, ada, third)
+    _ = post_call(gus, "Cy", 0, date: third)
+    expect shorts(gus, third) == ["Ada 0", "Cy null"]
+    _ = call_member(gus, ada, second)
+    expect shorts(gus, third) == ["Ada 270", "Cy null"]
+    expect office.delete("/days/{second}").status() == 204
+    expect shorts(gus, third) == ["Ada 0", "Cy null"]
+  })
+}
+
+test "the longest turnaround reaches twelve days on, in any year" {
+  with_server(() => {
+    (office, gus) = one_day()
+    ada = post_member(gus, "Ada", turnaround: 10_080).text_at("id")
+    for (worked, called) in [
+      ("0001-01-01", "0001-01-13"),
+      ("2027-12-25", "2028-01-06"),
+      ("9999-12-19", "9999-12-31"),
+    ] {
+      _ = put_day(office, worked, wrap: "99:59", utc_offset: -720)
+      _ = put_day(office, called, "00:00", utc_offset: 840)
+      expect call_member(gus, ada, worked).int_at("short_by_minutes") == 0
+      expect call_member(gus, ada, called).int_at("short_by_minutes") == 359
     }
   })
 }
