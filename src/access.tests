@@ -214,6 +214,6 @@ test "a head can't tell that another department has a member, or has called them
     bo = post_member(gus.with_header("idempotency-key", "k"), "Bo").text_at("id")
     _ = call_member(gus, bo, "2027-03-02", -420)
     _ = copy_day(gus, "2027-03-01", "2027-03-02")
-    worlds.also_get(["/crew?limit=1"])
+    worlds.also_get(["/crew?limit=1", "/days/2027-03-02/calls?short=true"])
   })
 }

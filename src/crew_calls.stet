@@ -251,12 +251,16 @@ fn copy_calls(head: Head, edit tx: Tx, date: Date, request: CopyRequest) -> Copy
 
 // ## A day's list
 
+// A Bool would also take words such as "yes" and "on".
+type TrueOrFalse = Text where it == "true" or it == "false", "must be true or false"
+
 // `role` and `location` have to match exactly. `search` is any part of a name, a role or a
-// location.
+// location. `short=false` keeps the calls by name too.
 data Search is http.Query {
   role: Label? = none,
   location: Label? = none,
   search: Label? = none,
+  short: TrueOrFalse? = none,
   sort: Text = "call_time",
 }
 
@@ -281,11 +285,32 @@ fn list_calls(
     }
   }
 
-  (day, calls) = (days.find(edit tx, date), access.crew_calls(head).read_only())
+  day = days.find(edit tx, date)
+  var calls = access.crew_calls(head).read_only()
+  if search.short is some(wanted) {
+    (ids, keeps_short) = (short_calls(edit tx, head, day), wanted == "true")
+    calls = calls.where("(id in (select unnest({ids}::uuid[]))) = {keeps_short}")
+  }
+
   query = db_query.build("calls", search.filter(date), search.order(), _ => calls_table(calls))
   total = row.required(tx.one<Int>(query.select_count()))
   page = query.page_in<Call>(edit tx, paging.page())
   CallList { day, total, items: views(edit tx, head, day, page.items), next: page.next }
+}
+
+data MembersCall is Row { id: Id<CrewCalls>, crew_id: Id<CrewMembers>, offset_minutes: Offset }
+
+// Returns the ids of the department's calls on `day` that are short by a minute or more.
+fn short_calls(edit tx: Tx, head: Head, day: Day) -> List<Id<CrewCalls>> {
+  calls = tx.all<MembersCall>("""
+    select id, crew_id, offset_minutes from {access.crew_calls(head)}
+    where date = {day.date} and crew_id is not null
+    """)
+  earlier = earlier_calls(edit tx, head, day.date, calls.map(call => call.crew_id))
+  ends = turnaround.ends_for(day, earlier)
+  calls
+    .filter(call => turnaround.short_by(ends, call.crew_id, day, call.offset_minutes) > 0)
+    .map(call => call.id)
 }
 
 fn calls_table(calls: sql.Rows<CrewCalls>) -> db_query.Table {

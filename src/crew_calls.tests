@@ -179,8 +179,8 @@ test "a retry doesn't add a call twice, even if a reply is lost" {
 }
 
 // Follows the pages of a list, two calls at a time, and checks each page's total.
-fn listed(head: TestClient, query: Str) -> List<Text> {
-  path = "/days/2027-03-01/calls?limit=2&{query}"
+fn listed(head: TestClient, query: Str, date: Str = "2027-03-01") -> List<Text> {
+  path = "/days/{date}/calls?limit=2&{query}"
   var page = head.get(path), lines = List<Text>()
   total = page.int_at("total")
   loop {
@@ -672,8 +672,17 @@ test "a late wrap makes a call short, for those who worked that day, and doesn't
     expect put_day(office, first, wrap: "25:30").status() == 200
     expect shorts(gus, second) == ["Ada 315", "Bo 0"]
     expect gus.get(path).text_at("call_time") == "06:15"
+    expect listed(gus, "short=true", second) == ["06:15 Ada"]
+    expect listed(gus, "short=false", second) == ["06:15 Bo"]
+    expect listed(gus, "short=true&search=bo", second).is_empty()
+    for word in ["maybe", "yes", "1"] {
+      expect gus.get("/days/{second}/calls?short={word}").status() == 400
+    }
+
     expect gus.patch(path, `{"offset_minutes":269}`).int_at("short_by_minutes") == 1
+    expect listed(gus, "short=true", second) == ["11:29 Ada"]
     expect gus.patch(path, `{"offset_minutes":270}`).int_at("short_by_minutes") == 0
+    expect listed(gus, "short=true", second).is_empty()
   })
 }
 
@@ -739,5 +748,35 @@ test "the longest turnaround reaches twelve days on, in any year" {
       expect call_member(gus, ada, worked).int_at("short_by_minutes") == 0
       expect call_member(gus, ada, called).int_at("short_by_minutes") == 359
     }
+  })
+}
+
+test "`short` works with the other filters, the order and pages, in the head's department alone" {
+  with_server(() => {
+    Shoot { office, gus, ada, bo } = three_days()
+    cam = new_head(office, "cam")
+    _ = put_day(office, first, wrap: "25:30")
+    for (head, id, offset, location) in [
+      (copy gus, ada, 30, "Quarry"),
+      (copy gus, bo, 0, "Beach"),
+      (copy gus, post_member(gus, "Cy").text_at("id"), 60, "Quarry"),
+      (copy gus, post_member(gus, "Dee", turnaround: 1).text_at("id"), 15, "Quarry"),
+      (copy cam, post_member(cam, "Adam").text_at("id"), 0, "Quarry"),
+    ] {
+      for date in [first, second] { _ = call_member(head, id, date, offset, location) }
+    }
+
+    for name in ["Eve", "Fay"] { _ = post_call(gus, name, 0, date: second) }
+
+    expect listed(gus, "short=true", second) == ["07:00 Bo", "07:30 Ada", "08:00 Cy"]
+    expect listed(gus, "short=true&sort=-call_time", second)
+      == ["08:00 Cy", "07:30 Ada", "07:00 Bo"]
+    expect listed(gus, "short=false", second) == ["07:00 Eve", "07:00 Fay", "07:15 Dee"]
+    expect listed(gus, "short=true&location=Quarry", second) == ["07:30 Ada", "08:00 Cy"]
+    expect listed(gus, "short=false&role=Rigger", second) == ["07:15 Dee"]
+    expect listed(gus, "short=", second).size == 6
+    expect listed(gus, "short=false", first).size == 4
+    expect listed(cam, "short=true", second) == ["07:00 Adam"]
+    expect listed(cam, "short=false", second).is_empty()
   })
 }
