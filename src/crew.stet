@@ -38,6 +38,20 @@ pub fn find(edit tx: Tx, head: Head, id: Id<CrewMembers>) -> Member {
   error.found(tx.find<Member>(access.crew_members(head), id))
 }
 
+data Turnaround is Row { id: Id<CrewMembers>, turnaround_minutes: TurnaroundMinutes }
+
+pub fn turnarounds(
+  edit tx: Tx,
+  head: Head,
+  ids: [Id<CrewMembers>],
+) -> Map<Id<CrewMembers>, TurnaroundMinutes> {
+  found = tx.all<Turnaround>(
+    "select id, turnaround_minutes from {access.crew_members(head)} where id = any({ids})"
+  )
+
+  Map.of(found, member => (member.id, member.turnaround_minutes))
+}
+
 fn list_members(head: Head, edit tx: Tx, paging: owned.Wanted<200>) -> Page<Member> {
   tx.page<Member>(access.crew_members(head), "name, id", paging.page())
 }

@@ -109,17 +109,26 @@ spec fn is_right_for_its_day(shown: CallView) -> Bool {
   any days.find returned day { is_timed_by(shown, day) and is_flagged_exactly(shown, day) }
 }
 
+data EarlierCall is Row { crew_id: Id<CrewMembers>, day: Day, offset_minutes: Offset }
+
 // Returns the calls whose turnarounds could still be running for these members on `date`.
 fn earlier_calls(edit tx: Tx, head: Head, date: Date, members: [Id<CrewMembers>]) -> List<Worked> {
   if members.is_empty() { return [] }
-  tx.all<Worked>("""
-    select crew_id, turnaround_minutes, offset_minutes, shoot_day.*
-    from {access.crew_calls(head)}
-      join {access.crew_members(head)} on crew_member.id = crew_id
-      join {access.days()} using (date)
+  calls = tx.all<EarlierCall>("""
+    select crew_id, offset_minutes, shoot_day.*
+    from {access.crew_calls(head)} join {access.days()} using (date)
     where crew_id = any({members})
       and date >= {date}::date - {turnaround.days_back}::int and date < {date}
     """)
+
+  // In a join, Postgres may scan a new department's whole crew list for each call.
+  needed = crew.turnarounds(edit tx, head, members)
+  calls.map(call => Worked {
+    crew_id: call.crew_id,
+    turnaround_minutes: needed[call.crew_id],
+    day: call.day,
+    offset_minutes: call.offset_minutes,
+  })
 }
 
 // Returns calls of one day as a head sees them.
@@ -229,9 +238,12 @@ fn copy_calls(head: Head, edit tx: Tx, date: Date, request: CopyRequest) -> Copy
   day = days.find(edit tx, date)
   _ = days.find(edit tx, request.from)
   calls = access.crew_calls(head)
+
+  // Postgres hashes a `not in`. With `not exists`, it scans a day that it takes to be empty once
+  // for each member.
   originals = calls.read_only().where("""
-    date = {request.from} and crew_id is not null and not exists (
-      select 1 from {calls} other where other.date = {date} and other.crew_id = crew_call.crew_id)
+    date = {request.from} and crew_id is not null and crew_id not in (
+      select other.crew_id from {calls} other where other.date = {date} and other.crew_id is not null)
     """)
 
   offsets = tx.all<Offset>("select offset_minutes from {originals}")

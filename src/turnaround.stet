@@ -1,6 +1,5 @@
 // How far a member's call cuts into their turnaround. That's never stored. It's worked out here
 // each time that it's shown, so it follows every change to a day, a call or a member.
-import sql { Row }
 import server/row_ids { Id }
 import ./access { CrewMembers }
 import ./call_time { Offset }
@@ -13,7 +12,7 @@ import ./rest { instant, is_before, wrapped_at }
 pub const days_back = 12
 
 // A member's call on some day, and the turnaround that they need after it.
-pub data Worked is Row {
+pub data Worked {
   crew_id: Id<CrewMembers>,
   turnaround_minutes: TurnaroundMinutes,
   day: Day,

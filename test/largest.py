@@ -1,8 +1,8 @@
 #!/usr/bin/env python3
 """Fills the built server to each of its quotas, with the longest texts, and reads it all back."""
-import csv, datetime, http.client, io, json, os, subprocess, time, urllib.parse
+import csv, datetime, http.client, io, json, os, subprocess, time, urllib.parse, uuid
 
-DAYS, CALLS, MINORS = 10_000, 10_000, 2_000
+DAYS, CALLS, MINORS, MEMBERS = 10_000, 10_000, 2_000, 2_000
 
 
 class Client:
@@ -53,7 +53,7 @@ def fill_days():
     office.send("PUT", f"/days/{dates[-2]}", times)
     assert office.send("PUT", f"/days/{dates[-1]}", times, 409)["code"] == "full"
     assert len(office.pages("/days?limit=200")) == DAYS
-    return dates[-3], dates[-2]
+    return dates[:-1]
 
 
 def fill_calls(date):
@@ -83,6 +83,61 @@ def fill_calls(date):
     assert [(call["call_time"], call["name"]) for call in gus.pages(f"{path}?limit=200")] == expected
     search = urllib.parse.urlencode({"role": label(3), "location": label(0), "search": label(10)})
     assert gus.send("GET", f"{path}?{search}")["total"] == 1
+
+
+def fill_crew(dates):
+    """Calls a full crew on all the days that can count toward a turnaround, and one member on every day."""
+    office = Client("office")
+    department = office.send("POST", "/departments", {"name": "Electric"}, 201)["id"]
+    office.send("POST", "/heads", {"name": "eli", "password": "eli's password", "department_id": department}, 201)
+
+    eli = Client("eli")
+    crew = [{"name": label(n), "role": label(n), "turnaround_minutes": 1 + n * 5} for n in range(MEMBERS)]
+    ids = [str(uuid.uuid4()) for _ in crew[:-1]]
+    columns = "id, department_id, name, role, turnaround_minutes"
+    load(f"crew_member ({columns})", [(id, department, *member.values()) for id, member in zip(ids, crew)])
+    ids.append(eli.send("POST", "/crew", crew[-1], 201)["id"])
+    assert eli.send("POST", "/crew", crew[0], 409)["code"] == "full"
+    assert [member["id"] for member in eli.pages("/crew?limit=200")] == ids
+
+    # The limit is for each department.
+    Client("cam").send("POST", "/crew", crew[0], 201)
+
+    columns = "crew_call (department_id, date, crew_id, name, role, location, offset_minutes)"
+    load(columns, [(department, dates[0], id, label(n), label(n), label(n), n % 60) for n, id in enumerate(ids)])
+    for date in dates[1:12]:
+        assert eli.send("POST", f"/days/{date}/calls/copy", {"from": str(dates[0])}) == {"copied": MEMBERS, "skipped": 0}
+    load(columns, [(department, date, ids[0], label(0), label(0), label(0), 0) for date in dates[13:]])
+
+    # There's one call too many for the copies, which is refused ahead of a copy that would be at 100:00.
+    path, copy = f"/days/{dates[12]}/calls", {"from": str(dates[11]), "location": label(1)}
+    load(columns, [(department, dates[12], None, label(n), label(n), label(n), 60) for n in range(CALLS - MEMBERS)])
+    extra = eli.send("POST", path, {"name": "Cy", "role": "Spark", "location": "Quarry", "offset_minutes": 0}, 201)
+    eli.send("POST", path, {"crew_id": ids[0], "location": "Quarry", "offset_minutes": -1}, 201)
+    far = eli.send("GET", f"/days/{dates[11]}/calls?sort=-call_time")["items"][0]
+    eli.send("PATCH", f"/calls/{far['id']}", {"offset_minutes": 5579})
+    office.send("PUT", f"/days/{dates[12]}", {"general_call": "07:01", "wrap": "19:00", "utc_offset_minutes": 0})
+    assert eli.send("POST", f"{path}/copy", copy, 409)["code"] == "full"
+    eli.send("DELETE", f"/calls/{extra['id']}", status=204)
+    eli.send("POST", f"{path}/copy", copy, 400)
+    eli.send("PATCH", f"/calls/{far['id']}", {"offset_minutes": far["offset_minutes"]})
+    assert eli.send("GET", path)["total"] == CALLS - MEMBERS + 1
+
+    # Now there's just room for them.
+    assert eli.send("POST", f"{path}/copy", copy) == {"copied": MEMBERS - 1, "skipped": 1}
+    assert eli.send("POST", f"{path}/copy", copy) == {"copied": 0, "skipped": MEMBERS}
+    assert eli.send("POST", path, {"crew_id": ids[0], "location": "Quarry", "offset_minutes": 0}, 409)["code"] == "full"
+
+    # From the last wrap to this general call is 721 minutes.
+    shorts = {id: crew[n]["turnaround_minutes"] - 721 - n % 60 for n, id in enumerate(ids)}
+    shorts = {id: minutes for id, minutes in shorts.items() if minutes > 0}
+    assert {call["crew_id"]: call["short_by_minutes"] for call in eli.pages(f"{path}?short=true&limit=200")} == shorts
+    assert eli.send("GET", f"{path}?short=false")["total"] == CALLS - len(shorts)
+
+    eli.send("PATCH", f"/crew/{ids[0]}", {"name": label(MEMBERS)})
+    assert eli.send("GET", f"/days/{dates[-1]}/calls")["items"][0]["name"] == label(MEMBERS)
+    eli.send("DELETE", f"/crew/{ids[0]}", status=204)
+    assert eli.send("GET", f"/days/{dates[-1]}/calls")["items"][0]["crew_id"] is None
 
 
 def fill_minors(day_before, date):
@@ -139,8 +194,10 @@ with open("server.log", "w") as log:
     server = subprocess.Popen([os.environ["PROGRAM"]], env=os.environ | settings, stderr=log)
 try:
     wait_until_ready(server)
-    day_before, date = fill_days()
+    dates = fill_days()
+    day_before, date = dates[-2:]
     fill_calls(date)
+    fill_crew(dates)
     fill_minors(day_before, date)
     change_full_day(date)
     keep_yesterday()
