@@ -3,7 +3,8 @@
 // and NOTES.md, and mustn't call the server's code.
 import json
 import server/scenarios { TestClient, move_clock }
-import ./crew_calls { post_call }
+import ./crew { post_member }
+import ./crew_calls { call_member, copy_day, post_call }
 import ./days { put_day, set_clock }
 import ./departments { new_head, post_head }
 import ./main { with_server }
@@ -68,11 +69,18 @@ table When    | is_from_wrap: Bool | minutes: Int {
   after_week  | true               | 7 * 1440
 }
 
+// `head` is the one who adds them.
+table Member | head: Head {
+  rigger     | :gus
+  driver     | :gil
+  loader     | :cam
+}
+
 type Crew = ada | bo
 type Minor = kit | zoe
 
 // Picks one of all departments' calls.
-type Pick = Int where 0 <= it < 12
+type Pick = Int where 0 <= it < 24
 
 type Step =
   | set_day(Date, Hours, Zone)
@@ -80,6 +88,10 @@ type Step =
   | add_call(Head, Date, Crew, Offset)
   | move_call(Head, Pick, Offset)
   | remove_call(Head, Pick)
+  | call_member(Head, Date, Member, Offset)
+  | copy_day(Head, Date, Date)
+  | change_member(Head, Member, Crew, Rest)
+  | replace_member(Member)
   | call_minor(Minor, Date, Offset)
   | cancel_minor(Minor, Date)
   | set_rest(Minor, Rest)
@@ -88,7 +100,9 @@ type Step =
 type Steps = List<Step> where it.size <= 12
 
 data Day { hours: Hours, zone: Zone }
-data CrewCall { id: Text, department: Text, date: Date, who: Crew, offset: Int }
+type Called = by_name(Crew) | member(Member)
+data CrewCall { id: Text, department: Text, date: Date, who: Called, offset: Int }
+data OnCrew { id: Text, name: Crew, turnaround: Int }
 data OnRoll { id: Text, rest: Int }
 
 type Shoot {
@@ -97,6 +111,7 @@ type Shoot {
   heads: List<TestClient>,
   days: Map<Date, Day> = Map(),
   crew_calls: List<CrewCall> = [],
+  members: Map<Member, OnCrew> = Map(),
   roll: Map<Minor, OnRoll> = Map(),
   minor_offsets: Map<(Date, Minor), Int> = Map(),
 }
@@ -167,7 +182,7 @@ fn Shoot.take_step(edit self, step: Step) {
         id,
         department: head.department,
         date,
-        who,
+        who: :by_name(who),
         offset: offset.minutes,
       })
     }
@@ -189,6 +204,43 @@ fn Shoot.take_step(edit self, step: Step) {
       status = if @crew_calls[at].department == head.department { 204 } else { 404 }
       expect @heads[Int(head)].delete("/calls/{@crew_calls[at].id}").status() == status
       if status == 204 { _ = @crew_calls.remove(at) }
+    }
+    :call_member(head, date, member, offset) => {
+      reply = call_member(@heads[Int(head)], @members[member].id, date.text, offset.minutes)
+      status = if member.head.department != head.department {
+        404
+      } else {
+        @refusal(date, offset) else if @is_called(member, date) { 409 } else { 201 }
+      }
+
+      expect reply.status() == status
+      if status != 201 { return }
+      (id, department) = (reply.text_at("id"), head.department)
+      call = CrewCall { id, department, date, who: :member(member), offset: offset.minutes }
+      expect json.decode<Listed>(reply.body).short_by_minutes == @short_by(call)
+      @crew_calls.push(call)
+    }
+    :copy_day(head, from, to) => @copy_day(head, from, to)
+    :change_member(head, member, name, rest) => {
+      body = json.object().put("name", name.name).put("turnaround_minutes", rest.minutes).finish()
+      status = if member.head.department == head.department { 200 } else { 404 }
+      id = @members[member].id
+      expect @heads[Int(head)].patch("/crew/{id}", body).status() == status
+      if status == 200 {
+        @members[member] = OnCrew { id, name, turnaround: rest.minutes }
+      }
+    }
+    :replace_member(member) => {
+      head = @heads[Int(member.head)]
+      if @members.get(member) is some(known) {
+        expect head.delete("/crew/{known.id}").status() == 204
+        for edit call in @crew_calls {
+          if call.who == :member(member) { call.who = :by_name(known.name) }
+        }
+      }
+
+      id = post_member(head, "ada", turnaround: 720).text_at("id")
+      @members[member] = OnCrew { id, name: :ada, turnaround: 720 }
     }
     :call_minor(minor, date, offset) => {
       reply = put_minor_call(@teacher, @roll[minor].id, offset.minutes, date.text)
@@ -221,6 +273,58 @@ fn Shoot.take_step(edit self, step: Step) {
   }
 }
 
+fn Shoot.copy_day(edit self, head: Head, from: Date, to: Date) {
+  reply = copy_day(@heads[Int(head)], from.text, to.text)
+  if from == to or not @days.has(from) or not @days.has(to) {
+    expect reply.status() == if from == to { 400 } else { 404 }
+    return
+  }
+
+  calls = @crew_calls.filter(call => call.department == head.department and call.date == from)
+  copies = calls.filter(call => call.who is :member(member) and not @is_called(member, to))
+  if copies.any(call => not fits(@days[to].hours.general_call + call.offset)) {
+    expect reply.status() == 400
+    return
+  }
+
+  expect reply.int_at("copied") == copies.size
+  expect reply.int_at("skipped") == calls.size - copies.size
+
+  // Only the list has the new calls' ids.
+  listed = json.decode<Listing>(@heads[Int(head)].get("/days/{to.text}/calls").body).items
+  for call in copies {
+    made = listed.first_where(item => item.crew_id == @crew_id(call)) else panic("it isn't copied")
+    @crew_calls.push(CrewCall { ..call, id: made.id, date: to })
+  }
+}
+
+fn Shoot.is_called(self, member: Member, date: Date) -> Bool {
+  @crew_calls.any(call => call.who == :member(member) and call.date == date)
+}
+
+fn Shoot.crew_id(self, call: CrewCall) -> Text? {
+  if call.who is :member(member) { @members[member].id } else { none }
+}
+
+fn Shoot.short_by(self, call: CrewCall) -> Int? {
+  :member(member) = call.who else return none
+  earlier = @crew_calls.filter(other => {
+    other.who == call.who and other.date.midnight < call.date.midnight
+  })
+
+  finishes = earlier.map(other => {
+    day = @days[other.date]
+    other.date.midnight
+      + max(day.hours.wrap, day.hours.general_call + other.offset)
+      - day.zone.ahead
+  })
+
+  start = finishes.max() else return 0
+  day = @days[call.date]
+  now = call.date.midnight + day.hours.general_call + call.offset - day.zone.ahead
+  max(start + @members[member].turnaround - now, 0)
+}
+
 // Returns the status that refuses anyone's call at this offset, if there is one.
 fn Shoot.refusal(self, date: Date, offset: Offset) -> Int? {
   day = @days.get(date) else return 404
@@ -234,11 +338,22 @@ fn Shoot.conflict(self, minor: Minor, date: Date, offset: Offset) -> Text? {
   if planned > @days[date].hours.wrap { "after_wrap" } else { none }
 }
 
-// Each line starts with its time and then its name, so sorting them gives the spec's order.
-fn Shoot.crew_lines(self, head: Head, date: Date) -> List<Text> {
+fn Shoot.crew_list(self, head: Head, date: Date) -> List<Listed> {
   calls = @crew_calls.filter(call => call.department == head.department and call.date == date)
-  general_call = @days[date].hours.general_call
-  calls.map(call => "{hh_mm(general_call + call.offset)} {call.who.name}").sorted()
+  items = calls.map(call => Listed {
+    id: call.id,
+    name: match call.who {
+      :by_name(who) => who.name
+      :member(member) => @members[member].name.name
+    },
+    call_time: hh_mm(@days[date].hours.general_call + call.offset),
+    is_held: none,
+    crew_id: @crew_id(call),
+    short_by_minutes: @short_by(call),
+  })
+
+  // The spec's order is by time and then by name, and the server settles a tie by the id.
+  items.sorted_by(item => "{item.call_time else "--:--"} {item.name} {item.id}")
 }
 
 // "--:--" stands for no time, and sorts first.
@@ -253,7 +368,15 @@ fn Shoot.minor_lines(self, date: Date) -> List<Text> {
   lines.sorted()
 }
 
-data Listed is json.Json { name: Text, call_time: Text?, is_held: Bool? }
+data Listed is json.Json {
+  id: Text,
+  name: Text,
+  call_time: Text?,
+  is_held: Bool?,
+  crew_id: Text?,
+  short_by_minutes: Int?,
+}
+
 data Listing is json.Json { items: List<Listed>, total: Int? }
 
 fn Shoot.expect_same_lists(self, date: Date) {
@@ -265,9 +388,14 @@ fn Shoot.expect_same_lists(self, date: Date) {
     }
 
     list = json.decode<Listing>(reply.body)
-    expect list.items.map(item => "{item.call_time else "--:--"} {item.name}")
-      == @crew_lines(head, date)
+    expect list.items == @crew_list(head, date)
     expect list.total == some(list.items.size)
+
+    // Grip's head asks for the short calls, and Camera's for the others.
+    wanted = head == :gil
+    filtered = @heads[Int(head)].get("/days/{date.text}/calls?short={wanted}")
+    kept = list.items.filter(item => (item.short_by_minutes is some(short) and short > 0) == wanted)
+    expect json.decode<Listing>(filtered.body) == Listing { items: copy kept, total: kept.size }
   }
 
   reply = @teacher.get("/days/{date.text}/minors")
@@ -299,7 +427,8 @@ fn Shoot.expect_calls_a_rest_apart(self) {
   }
 }
 
-// Everyone is called on every day, so that even one step has something to break.
+// Nearly everyone is called on every day, so that even one step has something to break. The driver
+// is only called on Sunday, which leaves something to copy.
 fn busy_shoot() -> Shoot {
   office = signed_in("office")
   gus = new_head(office, "gus")
@@ -307,14 +436,18 @@ fn busy_shoot() -> Shoot {
   heads: List<TestClient> = [gus, signed_in("gil"), new_head(office, "cam")]
   var shoot = Shoot { office, teacher: signed_in("teacher"), heads }
   for minor in Minor.all { shoot.take_step(:replace_minor(minor)) }
+  for member in Member.all { shoot.take_step(:replace_member(member)) }
   for date in Date.all {
     shoot.take_step(:set_day(date, :usual, :utc))
     shoot.take_step(:add_call(:gus, date, :bo, :on_time))
     shoot.take_step(:add_call(:cam, date, :ada, :later))
+    shoot.take_step(:call_member(:gus, date, :rigger, :on_time))
+    shoot.take_step(:call_member(:cam, date, :loader, :on_time))
     shoot.take_step(:call_minor(:zoe, date, :on_time))
     shoot.take_step(:call_minor(:kit, date, :later))
   }
 
+  shoot.take_step(:call_member(:gus, :sunday, :driver, :first))
   shoot
 }
 
