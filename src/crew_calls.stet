@@ -239,8 +239,7 @@ fn copy_calls(head: Head, edit tx: Tx, date: Date, request: CopyRequest) -> Copy
   _ = days.find(edit tx, request.from)
   calls = access.crew_calls(head)
 
-  // Postgres hashes a `not in`. With `not exists`, it scans a day that it takes to be empty once
-  // for each member.
+  // Postgres hashes a `not in`. With `not exists`, it may scan a new day once for each member.
   originals = calls.read_only().where("""
     date = {request.from} and crew_id is not null and crew_id not in (
       select other.crew_id from {calls} other where other.date = {date} and other.crew_id is not null)
@@ -314,6 +313,21 @@ data MembersCall is Row { id: Id<CrewCalls>, crew_id: Id<CrewMembers>, offset_mi
 
 // Returns the ids of the department's calls on `day` that are short by a minute or more.
 fn short_calls(edit tx: Tx, head: Head, day: Day) -> List<Id<CrewCalls>> {
+  // Of the calls that were loaded, no short one is left out, and no other is added.
+  claim if succeeds {
+    any Tx.all<MembersCall> returned calls {
+      any earlier_calls(_, _, date, members) returned earlier {
+        date == day.date
+          and (every call in calls {
+            members.has(call.crew_id) and (call.is_rested(day, earlier) or result.has(call.id))
+          })
+          and (every id in result {
+            any call in calls { call.id == id and not call.is_rested(day, earlier) }
+          })
+      }
+    }
+  }
+
   calls = tx.all<MembersCall>("""
     select id, crew_id, offset_minutes from {access.crew_calls(head)}
     where date = {day.date} and crew_id is not null
@@ -323,6 +337,10 @@ fn short_calls(edit tx: Tx, head: Head, day: Day) -> List<Id<CrewCalls>> {
   calls
     .filter(call => turnaround.short_by(ends, call.crew_id, day, call.offset_minutes) > 0)
     .map(call => call.id)
+}
+
+spec fn MembersCall.is_rested(self, day: Day, earlier: [Worked]) -> Bool {
+  turnaround.is_short_by(0, @crew_id, day, @offset_minutes, earlier)
 }
 
 fn calls_table(calls: sql.Rows<CrewCalls>) -> db_query.Table {
