@@ -371,6 +371,28 @@ test "a member is called once on a day, with their name and role" {
   })
 }
 
+// No route sends any of these.
+test "the database refuses a member's second call on a day, and a call that isn't like its member" {
+  with_server(() => {
+    Shoot { office, gus, ada, .. } = three_days()
+    _ = new_head(office, "cam")
+    for date in [first, second] { _ = call_member(gus, ada, date) }
+    changes: List<sql.Fragment<Call>> = [
+      "date = '2027-03-01'",
+      "name = 'Zed'",
+      "department_id = (select max(id) from department)",
+    ]
+    with db.Pool = db.new_pool(), db.Db = test_db.of_scene() {
+      for change in changes {
+        expect db.transaction(tx => tx.execute("update crew_call set {change}")) fails error.Error {
+          status: 409,
+          ..,
+        }
+      }
+    }
+  })
+}
+
 test "a call's other refusals come before already_called" {
   with_server(() => {
     Shoot { gus, ada, .. } = three_days()
