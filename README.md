@@ -2,7 +2,7 @@
 
 An HTTP service, on Postgres, for one film shoot's staggered calls.
 
-- **A department head** adds their own crew's calls, moves each by its offset from the general call, and filters, searches and sorts them.
+- **A department head** keeps a crew list, adds their own crew's calls or copies another day's, moves each by its offset from the general call, and filters, searches and sorts them. A member's call shows whether it cuts into their turnaround.
 - **The set teacher** keeps the performers who are minors, and their calls. Nobody else sees those.
 - **The production office** keeps the shooting days, the departments and the heads' accounts.
 
@@ -30,7 +30,9 @@ This sets up two days, a grip and a minor. It needs curl 7.82 or later.
     send $office POST /heads '{"name":"gus","password":"the grip password","department_id":1}'
 
     gus=$(log_in gus 'the grip password')
-    send $gus POST /days/2027-03-02/calls '{"name":"Ada","role":"Rigger","location":"Quarry","offset_minutes":-45}'
+    ada=$(send $gus POST /crew '{"name":"Ada","role":"Rigger","turnaround_minutes":600}' | cut -d'"' -f4)
+    send $gus POST /days/2027-03-01/calls '{"crew_id":"'$ada'","location":"Quarry","offset_minutes":-45}'
+    send $gus POST /days/2027-03-02/calls/copy '{"from":"2027-03-01"}'
     send $gus GET '/days/2027-03-02/calls?location=Quarry&sort=call_time'  # Ada, at 06:15
 
     teacher=$(log_in teacher 'the teacher password')
@@ -38,6 +40,7 @@ This sets up two days, a grip and a minor. It needs curl 7.82 or later.
     send $teacher PUT /days/2027-03-02/minors/$zoe '{"role":"Lead","location":"Quarry","offset_minutes":60}'
     send $office PUT /days/2027-03-01 '{"general_call":"07:00","wrap":"25:30","utc_offset_minutes":0}'
     send $teacher GET /days/2027-03-02/minors  # After that late wrap, Zoe is held until 13:30.
+    send $gus GET '/days/2027-03-02/calls?short=true'  # Ada is still at 06:15, short by 315.
 
 ## Routes
 
@@ -51,14 +54,20 @@ This sets up two days, a grip and a minor. It needs curl 7.82 or later.
 | Office | `PUT`, `DELETE /days/:date` | `general_call`, `wrap`, `utc_offset_minutes` |
 | | `GET`, `POST /departments` | `name` |
 | | `GET`, `POST /heads`, `DELETE /heads/:id` | `name`, `password`, `department_id` |
-| Head | `GET /days/:date/calls` | `?role=`, `location=`, `search=`, and `sort=call_time` or `-call_time`. The reply has the `total` of all pages |
-| | `POST /days/:date/calls` | `name`, `role`, `location`, `offset_minutes` |
-| | `GET`, `PATCH`, `DELETE /calls/:id` | Any of those |
+| Head | `GET`, `POST /crew`, `PATCH`, `DELETE /crew/:id` | `name`, `role`, `turnaround_minutes`. The list is in the order of names |
+| | `GET /days/:date/calls` | `?role=`, `location=`, `search=`, `short=true` or `false`, and `sort=call_time` or `-call_time`. The reply has the `total` of all pages |
+| | `POST /days/:date/calls` | `name` or `crew_id`, `role`, `location`, `offset_minutes`. With a `crew_id`, the `role` is the member's unless one is given |
+| | `GET`, `PATCH`, `DELETE /calls/:id` | Any of those but `crew_id`, or the `name` of a member's call |
+| | `POST /days/:date/calls/copy` | `from`, and optionally a `location` for every copy. The reply has the counts `copied` and `skipped` |
 | Teacher | `GET`, `POST /minors`, `PATCH`, `DELETE /minors/:id` | `name`, `rest_minutes`. The roll comes all at once |
 | | `GET /days/:date/minors` | The reply has all of that day's minors at once |
 | | `PUT`, `DELETE /days/:date/minors/:id` | `role`, `location`, `offset_minutes` |
 
-Other lists come in pages of up to 200. Pass `limit`, and a page's `next` as `after`. To retry the POST of a call, a minor or a department safely, send an `Idempotency-Key` header. A repeat gets the first reply, even if the call's time has changed since.
+Other lists come in pages of up to 200. Pass `limit`, and a page's `next` as `after`. To retry the POST of a call, a copy, a member, a minor or a department safely, send an `Idempotency-Key` header. A repeat gets the first reply, even if the call's time, name or `short_by_minutes` has changed since.
+
+A member has at most one call on a day, and a second gets 409 `already_called`. A copy leaves those who are already called alone, and skips calls by name.
+
+A member's call shows their `crew_id`, and `short_by_minutes`, the minutes from the call to the end of their turnaround, or 0 if that has ended. Both are null for a call by name. The turnaround starts at the latest wrap of the earlier days on which they're called, or at one of those calls if that's later. `short=true` keeps the calls that are short by a minute or more, and `short=false` all the others. A short call is never refused or moved, and nobody is notified, so a head should look again after each wrap.
 
 A day's `wrap` is the planned one until the office puts the real one. `utc_offset_minutes` is how far that day's clock is ahead of UTC, such as -480 for a winter day in Los Angeles, so that a change of clocks doesn't shorten a rest. Write the wrap on the same clock as the general call. If the clocks go back an hour during a night shoot, a wrap at 02:30 by the new time is 27:30.
 
@@ -81,15 +90,15 @@ Proved for every route, including any that's added later (src/main.stet and src/
 - A request only reaches the minors' tables once its caller has been found to be the set teacher. Whoever is found to be the teacher is let in, and only the server's settings appoint one.
 - Only appointing someone gets the library's permission to edit any account.
 - The office's account and the teacher's are made with the same role, and nothing calls the library's function for changing one.
-- The teacher's requests can't write to the days, the departments, the heads or the crew calls, so they can't copy a minor into those.
-- A head's request only reaches crew calls through a filter on one department, and only after the library has accepted the caller as a head of that department. That goes for searches, counts and pages too.
+- The teacher's requests can't write to the days, the departments, the heads, the crew lists or the crew calls, so they can't copy a minor into those.
+- A head's request only reaches crew lists and crew calls through a filter on one department, and only after the library has accepted the caller as a head of that department. That goes for searches, counts, copies and pages too.
 - Only the office's requests write to the tables of days, departments and heads.
 
 These trust the server library to identify the caller, to apply that filter, and to refuse a statement that names a table directly. Looking up who holds the teacher's post or the office's is only tested. So is the library's refusal to let the office's own permission cover an account of that same role.
 
 They don't prove that no reply depends on a minor or on another department, since the database's own keys and rules, or a stored reply, could still tell. That's only tested:
 
-- One test tries every route as another department's head. Another compares a head's replies with and without another department's call.
+- One test tries every route as another department's head. Two compare a head's replies with and without another department's call or member.
 - Two compare the replies to other callers with and without a minor, even where a name or an idempotency key is the same as the minor's.
 - No key, rule or view in the database involves the minors' tables, apart from the two that remove a minor's calls. A minor's name doesn't reach the log, and no list of minors has a cursor that could put one in a URL.
 
@@ -115,6 +124,18 @@ Checked at run time:
 - A crew call is only shown with the day of its own date. With any other, the request would fail.
 - The database refuses any change that would put a crew call before 00:00 or after 99:59.
 
+### Turnaround
+
+Proved, for all inputs:
+
+- In each reply that isn't a repeat, a member's `short_by_minutes` is exactly how much later the call would have to be to leave their whole turnaround, in real minutes, after each earlier call that was loaded for them and after that day's wrap. For a call by name, it's null.
+- The calls that are picked for the `short` filter are exactly those, of the members' calls that were loaded for it, that are short by a minute or more.
+- A call from more than 12 days earlier can't make one short, given that both are between 00:00 and 99:59.
+
+Finding a member's calls in those 12 days and their turnaround is only tested, and so is narrowing the list to the picked calls or to the others. The model in src/model.tests compares every call's `short_by_minutes` and the filter after each generated step, including changes to days, calls and members.
+
+Checked at run time: the database refuses a member's second call on a day, and a call whose department or name isn't its member's.
+
 ### Removing a day
 
 Proved: the route only removes a day if, by the times that it loaded and the server's clock, the day hasn't begun or even the longest rest after its wrap has ended. It doesn't refuse any other. No code writes to the days but that route and the one that sets a day's times.
@@ -123,4 +144,4 @@ That the statement removes just that day, and that setting a day's times removes
 
 ### Everything else
 
-Only tested: a head's filters and order, heads who share a department, what goes when a day, a minor or a head is removed, sign-in and the end of a session, that a running server's office and teacher are those that its settings name, retries, changes that are made at the same moment, and the built server at each of its quotas.
+Only tested: a head's other filters and order, the crew list, what a copy copies, counts and refuses, heads who share a department, what goes when a day, a member, a minor or a head is removed, that calls from before there were crew lists still work, sign-in and the end of a session, that a running server's office and teacher are those that its settings name, retries, changes that are made at the same moment, and the built server at each of its quotas.
