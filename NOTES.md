@@ -2,7 +2,7 @@
 
 ## Open questions about the spec
 
-- **Is a retry a read of a member's call?** Not for now. A repeat under an `Idempotency-Key` gets the first reply, as it always has, so its name and `short_by_minutes` are as they were then. Every `GET` is current. The alternative is to work each repeat out afresh, for calls by name too.
+- **May a day that has begun be moved?** Not for now, though the ticket for moves gives no such refusal. A move removes the day from its date, so its wrap would stop counting there, and a minor who is still resting could be called early. Rule 8 forbids that. So a day that's rained off after its general call gets 409 `day_begun`, and is given its real wrap and set up again by hand. The alternative is to move its calls and leave the day behind, empty, so that its wrap still counts. The old date then wouldn't get 404.
 
 ## Rules that must always hold
 
@@ -13,9 +13,11 @@
 5. A call time is the general call plus the call's offset.
 6. A time is written as HH:MM, with hours past 24 after midnight, and reads back as the same minutes.
 7. Any two calls of one minor are at least that minor's rest apart, in real minutes.
-8. Removing a day that has begun never shortens a rest that is still running.
+8. Removing a day that has begun, or moving it to another date, never shortens a rest that is still running.
 9. Whenever I read a member's call, it shows exactly how far it cuts into their turnaround.
 10. A member has at most one call on a day.
+11. A move never loses or doubles a call, and leaves none on the old date.
+12. A refused move changes nothing.
 
 ## Other rules
 
@@ -44,6 +46,10 @@
 - A minor has at most one call on a day, and a change to their rest applies to all days, past ones too.
 - A day begins at its general call, even if someone is called earlier. So one with a 07:00 general call can be removed at 06:30, though a minor came at 05:00, and no rest then follows from it.
 - Removing a day removes all of its calls, and its wrap no longer counts toward a rest or a turnaround. Removing a minor removes their calls.
+- A moved day keeps its times and its clock, and each of its calls keeps its id, its details and its planned offset. Held calls and `short_by_minutes` follow the new dates, on every day. A move adds no day, so it's never refused as `full`.
+- A move that's wrong in several ways gets the first of 400 for its `to`, 404 for the day, `date_taken` and `day_begun`. It gets `day_begun` just when removing the day would, whatever the new date is.
+- A day may be moved to a date in the past. It has then begun, like a day that's set there.
+- A retry isn't a read. A repeat under an `Idempotency-Key` gets the first reply, so a call's date, time, name and `short_by_minutes` are as they were then. Every `GET` is current.
 - `role` and `location` match exactly. `search` matches any part of a name, a role or a location, and ignores the case of ASCII letters. Calls at the same time are in the order of their names, which may go by bytes, with Z before a.
 - A session ends 30 days after its sign-in, however much it's used. An account has up to 20, and one more ends the one that was used longest ago.
 - A shoot may have 10,000 days and 2,000 minors, and a department 2,000 members, and 10,000 calls on a day. Past that, the reply is 409 `full`. A crew member's, minor's or department's name, a role or a location has up to 200 characters, and a rest is from a minute to a week. A text with a NUL gets 400, and so does a date in year 0000.
