@@ -121,7 +121,7 @@ test "in the database, only two cascades tie the minors' tables to anything" {
       order by 1
       """)
       == [
-        "minor_call FOREIGN KEY (date) REFERENCES shoot_day(date) ON DELETE CASCADE",
+        "minor_call FOREIGN KEY (date) REFERENCES shoot_day(date) ON UPDATE CASCADE ON DELETE CASCADE",
         "minor_call FOREIGN KEY (minor_id) REFERENCES minor(id) ON DELETE CASCADE",
       ]
 

@@ -126,5 +126,28 @@ pub Migrations is db.Schema {
           on crew_call (department_id, crew_id, date) where crew_id is not null
         """,
     ),
+    // The keys take a day's calls along when its date changes. So the office can move a day without
+    // reaching any crew's calls or a minor's.
+    db.step(
+      "crew_call_follows_day",
+      """
+        alter table crew_call drop constraint crew_call_date_fkey,
+          add constraint crew_call_date_fkey foreign key (date)
+            references shoot_day on update cascade on delete cascade not valid
+        """,
+    ),
+    db.step("check_crew_call_day", "alter table crew_call validate constraint crew_call_date_fkey"),
+    db.step(
+      "minor_call_follows_day",
+      """
+        alter table minor_call drop constraint minor_call_date_fkey,
+          add constraint minor_call_date_fkey foreign key (date)
+            references shoot_day on update cascade on delete cascade not valid
+        """,
+    ),
+    db.step(
+      "check_minor_call_day",
+      "alter table minor_call validate constraint minor_call_date_fkey",
+    ),
   ]
 }

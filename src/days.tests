@@ -1,7 +1,10 @@
+import sql { Sql }
 import tasks
 import time
+import server/db
 import server/scenarios { Reply, TestClient, anonymous, checkpoint, move_clock }
-import ./main { with_server }
+import server/test_db
+import ./main { with_server, with_upgraded_server }
 import ./sign_in { signed_in }
 
 with scenarios
@@ -108,5 +111,26 @@ test "a day that's moved into the past just as it's removed is kept with those t
     // If the removal came first, the other request added the day again.
     expect statuses == [204, 200] or statuses == [409, 200]
     expect office.get("/days").text_at("items.0.general_call") == "07:00"
+  })
+}
+
+test "calls that were stored before days could move follow their day's date" {
+  rows: [Sql] = [
+    "insert into shoot_day values ('2027-03-02', '07:00', '19:00', 0)",
+    "insert into department (id, name) values (7, 'Grip')",
+    """
+      insert into crew_call (department_id, date, name, role, location, offset_minutes)
+      values (7, '2027-03-02', 'Ada', 'Rigger', 'Quarry', -45)
+      """,
+    "insert into minor (name, rest_minutes) values ('Zoe', 720)",
+    "insert into minor_call select '2027-03-02', id, 'Lead', 'Quarry', 60 from minor",
+  ]
+  with_upgraded_server(15, rows, () => {
+    with db.Pool = db.new_pool(), db.Db = test_db.of_scene() {
+      db.transaction(tx => tx.execute("update shoot_day set date = '2027-03-08'"))
+    }
+
+    dates = test_db.rows("select date from crew_call union all select date from minor_call")
+    expect dates.map(row => row[0] else "null") == ["2027-03-08", "2027-03-08"]
   })
 }
