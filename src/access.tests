@@ -9,7 +9,7 @@ import server/test_db
 import server/two_worlds
 import ./crew { post_member }
 import ./crew_calls { call_member, copy_day, post_call }
-import ./days { put_day, set_clock }
+import ./days { post_move, put_day, set_clock }
 import ./departments { new_head, post_department }
 import ./main { with_server }
 import ./minor_calls { put_minor_call }
@@ -42,6 +42,7 @@ fn set_up_department(name: Str) -> Customer {
       "/departments",
       "/heads/*",
       "PUT DELETE /days/:date",
+      "POST /days/:date/move",
       "/minors/*",
       "/days/:date/minors/*",
     ],
@@ -102,6 +103,10 @@ test "nobody meets a minor by a name, an idempotency key or a change to the gene
 
     // This leaves her call after the wrap.
     _ = put_day(office, "2027-03-02")
+
+    // Her call goes along, and no reply says so.
+    expect post_move(office, "2027-03-02", "2027-03-01").status() == 409
+    expect post_move(office, "2027-03-02", "2027-03-03").status() == 200
 
     // The day has begun. It's kept for a week after its wrap, though her rest is 12 hours.
     for (moment, status) in [("2027-03-08T18:59:00Z", 409), ("2027-03-08T19:00:00Z", 204)] {

@@ -18,11 +18,14 @@ pub fn add_routes(edit router: http.Router<Text>) {
   router.read("GET /days", list_days)
   router.change("PUT /days/:date", set_day, key: :ignored)
   router.change("DELETE /days/:date", remove_day)
+  router.change("POST /days/:date/move", move_day)
 }
 
 // Fails with 404 if nothing is shot on that date.
-pub fn find(edit tx: Tx, date: Date) -> Day {
-  error.found(tx.one<Day>("select * from {access.days()} where date = {date}"))
+pub fn find(edit tx: Tx, date: Date) -> Day { error.found(on(edit tx, date)) }
+
+fn on(edit tx: Tx, date: Date) -> Day? {
+  tx.one<Day>("select * from {access.days()} where date = {date}")
 }
 
 pub fn before(edit tx: Tx, date: Date) -> List<Day> {
@@ -81,4 +84,35 @@ fn remove_day(office: Office, edit tx: Tx, date: Date) {
   }
 
   tx.must_change("delete from {access.editable_days(office)} where date = {date}")
+}
+
+data MoveRequest is Json { to: Date }
+
+// The database's keys take its calls along, so nothing here can depend on a minor's.
+fn move_day(office: Office, edit tx: Tx, date: http.Later<Date>, request: MoveRequest) -> Day {
+  // Every 400 for `to`, even the database's for year 0000, comes before any 404 for the path.
+  is_taken = on(edit tx, request.to) is not none
+  from = date.read()
+  if request.to == from {
+    fail error.with_field(error.bad_request("must be another date"), "to")
+  }
+
+  day = find(edit tx, from)
+  if is_taken {
+    fail error.conflict("that date is already a shooting day", code: "date_taken")
+  }
+
+  // Its wrap would stop counting where it was, just as if it were removed.
+  if rest.must_keep(day, Clock.now()) {
+    fail error.conflict(
+      "a day can't be moved from its general call until seven days after its wrap",
+      code: "day_begun",
+    )
+  }
+
+  row.required(
+    tx.execute_one<Day>(
+      "update {access.editable_days(office)} set date = {request.to} where date = {from} returning *"
+    )
+  )
 }

@@ -76,7 +76,7 @@ claim before access.departments(_) inside http.run_route { access.Office.admit r
 claim before access.heads(_) inside http.run_route { access.Office.admit returned _ }
 
 // Nothing else changes a day, so no other code can remove one that a minor's rest counts from.
-claim never uses access.editable_days except [days.set_day, days.remove_day]
+claim never uses access.editable_days except [days.set_day, days.remove_day, days.move_day]
 
 // Only the settings appoint a teacher.
 claim never uses access.posts except [access.holder, access.appoint]
