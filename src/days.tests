@@ -5,7 +5,7 @@ import server/db
 import server/scenarios { Reply, TestClient, anonymous, checkpoint, move_clock }
 import server/test_db
 import ./crew { post_member }
-import ./crew_calls { call_member, post_call }
+import ./crew_calls { call_member, copy_day, post_call }
 import ./departments { new_head }
 import ./main { with_server, with_upgraded_server }
 import ./minor_calls { put_minor_call }
@@ -234,6 +234,56 @@ test "a refused move gets the first of its refusals, and changes nothing" {
   })
 }
 
+test "a moved call is as short as its new date makes it" {
+  with_server(() => {
+    Shoot { office, gus, ada, .. } = three_days()
+    _ = put_day(office, "2027-03-01", wrap: "25:30")
+    _ = call_member(gus, ada, "2027-03-01")
+    added = call_member(gus, ada, "2027-03-02", -45)
+    expect added.int_at("short_by_minutes") == 315
+
+    path = "/calls/{added.text_at("id")}"
+    expect post_move(office, "2027-03-02", "2027-03-03").status() == 200
+    expect gus.get(path).int_at("short_by_minutes") == 0
+    expect gus.get("/days/2027-03-03/calls?short=true").int_at("total") == 0
+    expect post_move(office, "2027-03-03", "2027-03-02").status() == 200
+    expect gus.get(path).int_at("short_by_minutes") == 315
+  })
+}
+
+test "a moved day's wrap holds a minor on the day after its new date" {
+  with_server(() => {
+    Shoot { office, teacher, zoe, .. } = three_days()
+    _ = put_day(office, "2027-03-02", wrap: "25:30")
+    expect put_minor_call(teacher, zoe, 60, "2027-03-04").text_at("call_time") == "08:00"
+    expect post_move(office, "2027-03-02", "2027-03-03").status() == 200
+
+    sheet = teacher.get("/days/2027-03-04/minors")
+    expect sheet.text_at("items.0.call_time") == "13:30"
+    expect sheet.json_at("items.0.is_held") == "true"
+    expect sheet.int_at("items.0.offset_minutes") == 390
+    expect sheet.int_at("items.0.planned_offset_minutes") == 60
+  })
+}
+
+test "a day that's moved past another keeps its clock, and its turnarounds start from that one" {
+  with_server(() => {
+    Shoot { office, gus, ada, .. } = three_days()
+    for date in ["2027-03-01", "2027-03-04"] { _ = call_member(gus, ada, date) }
+    _ = put_day(office, "2027-03-04", wrap: "23:00")
+    _ = put_day(office, "2027-03-01", utc_offset: 60)
+    moved = post_move(office, "2027-03-01", "2027-03-05")
+    expect moved.status() == 200 and moved.int_at("utc_offset_minutes") == 60
+
+    expect gus.get("/days/2027-03-04/calls").int_at("items.0.short_by_minutes") == 0
+    list = gus.get("/days/2027-03-05/calls")
+    expect list.text_at("items.0.call_time") == "07:00"
+    expect list.int_at("items.0.short_by_minutes") == 180
+    again = call_member(gus, ada, "2027-03-05")
+    expect again.status() == 409 and again.text_at("code") == "already_called"
+  })
+}
+
 test "yesterday can't be moved while a minor rests, and the reply is the same with no minors" {
   with_server(() => {
     shoot = three_days()
@@ -269,6 +319,112 @@ test "a day can be moved until its general call, and from a week after its wrap"
 
     set_clock(moment)
     expect post_move(office, "2027-03-01", "2027-03-20").status() == status
+  })
+}
+
+test "a retry of a move gets the first reply, even if one is lost, and moves nothing again" {
+  with_server(() => {
+    shoot = three_days()
+    retrying = shoot.office.with_header("idempotency-key", "k")
+    _ = simulate(only: [:lost_reply], () => post_move(retrying, "2027-03-02", "2027-03-08"))
+    moved = post_move(retrying, "2027-03-02", "2027-03-08")
+    expect moved.status() == 200 and moved.text_at("date") == "2027-03-08"
+    expect post_move(shoot.office, "2027-03-02", "2027-03-08").status() == 404
+
+    // Now the request would work afresh.
+    _ = post_move(shoot.office, "2027-03-08", "2027-03-02")
+    repeated = post_move(retrying, "2027-03-02", "2027-03-08")
+    expect repeated.status() == 200 and repeated.body == moved.body
+    expect shoot.dates() == ["2027-03-01", "2027-03-02", "2027-03-04"]
+  })
+}
+
+test "a retry of a call gets the first reply after its day has moved, and adds no call" {
+  with_server(() => {
+    shoot = three_days()
+    retrying = shoot.gus.with_header("idempotency-key", "k")
+    added = call_member(retrying, shoot.ada, "2027-03-02")
+    _ = post_move(shoot.office, "2027-03-02", "2027-03-08")
+    _ = put_day(shoot.office, "2027-03-02")
+    expect call_member(retrying, shoot.ada, "2027-03-02").body == added.body
+    expect shoot.calls("2027-03-02") == ["", "", ""]
+    expect shoot.calls("2027-03-08") == ["07:00 Ada", "", ""]
+  })
+}
+
+test "when two days are moved to one date at once, one stays where it is" {
+  with_server(() => {
+    shoot = three_days()
+    _ = call_member(shoot.gus, shoot.ada, "2027-03-01")
+    _ = call_member(shoot.gus, shoot.ada, "2027-03-02", 30)
+    days = [("2027-03-01", "07:00 Ada"), ("2027-03-02", "07:30 Ada")]
+    replies = simulate(only: [], () => {
+      tasks.map_index(2, i => post_move(shoot.office, days[i].0, "2027-03-08"))
+    })
+
+    (moved, stayed) = if replies[0].status() == 200 { (0, 1) } else { (1, 0) }
+    expect replies[moved].status() == 200
+    expect replies[stayed].status() == 409 and replies[stayed].text_at("code") == "date_taken"
+    expect shoot.dates() == [days[stayed].0, "2027-03-04", "2027-03-08"]
+    expect shoot.calls("2027-03-08") == [days[moved].1, "", ""]
+    expect shoot.calls(days[stayed].0) == [days[stayed].1, "", ""]
+  })
+}
+
+test "a call that's made just as its day is moved goes along, or is refused" {
+  with_server(() => {
+    shoot = three_days()
+    _ = call_member(shoot.gus, shoot.ada, "2027-03-01")
+    way = each("member", "copy", "minor")
+    statuses = simulate(only: [], () => tasks.map_index(2, i => {
+      reply = match (i, way) {
+        (0, _) => post_move(shoot.office, "2027-03-02", "2027-03-08")
+        (_, "member") => call_member(shoot.gus, shoot.ada, "2027-03-02")
+        (_, "copy") => copy_day(shoot.gus, "2027-03-01", "2027-03-02")
+        else => put_minor_call(shoot.teacher, shoot.zoe, 0)
+      }
+
+      reply.status()
+    }))
+
+    calls = shoot.calls("2027-03-08")
+    if statuses == [200, 404] {
+      expect calls == ["", "", ""]
+    } else {
+      expect statuses == [200, if way == "member" { 201 } else { 200 }]
+      expect calls == if way == "minor" { ["", "", "07:00 Zoe"] } else { ["07:00 Ada", "", ""] }
+    }
+
+    _ = put_day(shoot.office, "2027-03-02")
+    expect shoot.calls("2027-03-02") == ["", "", ""]
+  })
+}
+
+test "a day that's set on either date just as one is moved comes before the move, or after it" {
+  with_server(() => {
+    shoot = three_days()
+    _ = call_member(shoot.gus, shoot.ada, "2027-03-02")
+    date = each("2027-03-02", "2027-03-08")
+
+    // By this general call, 03-02 has begun.
+    set_clock("2027-03-02T06:00:00Z")
+    replies = simulate(only: [], () => tasks.map_index(2, i => {
+      if i == 0 {
+        post_move(shoot.office, "2027-03-02", "2027-03-08")
+      } else {
+        put_day(shoot.office, date, "05:00")
+      }
+    }))
+
+    expect replies[1].status() == 200
+    is_old_date = date == "2027-03-02"
+    if replies[0].status() == 200 {
+      expect replies[0].text_at("general_call") == "07:00"
+      expect shoot.calls("2027-03-08")[0] == if is_old_date { "07:00 Ada" } else { "05:00 Ada" }
+    } else {
+      expect replies[0].text_at("code") == if is_old_date { "day_begun" } else { "date_taken" }
+      expect shoot.calls("2027-03-02")[0] == if is_old_date { "05:00 Ada" } else { "07:00 Ada" }
+    }
   })
 }
 
