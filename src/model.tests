@@ -5,7 +5,7 @@ import json
 import server/scenarios { TestClient, move_clock }
 import ./crew { post_member }
 import ./crew_calls { call_member, copy_day, post_call }
-import ./days { put_day, set_clock }
+import ./days { post_move, put_day, set_clock }
 import ./departments { new_head, post_head }
 import ./main { with_server }
 import ./minor_calls { put_minor_call }
@@ -85,6 +85,8 @@ type Pick = Int where 0 <= it < 24
 type Step =
   | set_day(Date, Hours, Zone)
   | remove_day(Date, When)
+  | move_day(Date, Date, When)
+  | swap_days(Date, Date)
   | add_call(Head, Date, Crew, Offset)
   | move_call(Head, Pick, Offset)
   | remove_call(Head, Pick)
@@ -123,6 +125,17 @@ fn minutes_in(time: Str) -> Int {
   (time[..2].to_int() else panic("no hours")) * 60 + (time[3..].to_int() else panic("no minutes"))
 }
 
+// Sets the clock. Returns the day's general call, the new moment and the day's wrap, in minutes
+// from Friday's midnight in UTC.
+fn go_to(when: When, date: Date, day: Day) -> (Int, Int, Int) {
+  midnight = date.midnight - day.zone.ahead
+  (start, wrap) = (midnight + day.hours.general_call, midnight + day.hours.wrap)
+  now = when.minutes + if when.is_from_wrap { wrap } else { start }
+  set_clock("{Date.friday.text}T00:00:00Z")
+  move_clock(1m * now)
+  (start, now, wrap)
+}
+
 // Tries each minute in turn, starting at `planned`, until the minor has rested.
 fn Shoot.first_rested(self, minor: Minor, date: Date, planned: Int) -> Int? {
   for minutes in max(planned, 0)..100 * 60 {
@@ -154,11 +167,7 @@ fn Shoot.take_step(edit self, step: Step) {
         return
       }
 
-      midnight = date.midnight - day.zone.ahead
-      (start, wrap) = (midnight + day.hours.general_call, midnight + day.hours.wrap)
-      now = when.minutes + if when.is_from_wrap { wrap } else { start }
-      set_clock("{Date.friday.text}T00:00:00Z")
-      move_clock(1m * now)
+      (start, now, wrap) = go_to(when, date, day)
       reply = @office.delete(path)
       if start <= now < wrap + 7 * 1440 {
         expect reply.status() == 409 and reply.text_at("code") == "day_begun"
@@ -172,6 +181,17 @@ fn Shoot.take_step(edit self, step: Step) {
       _ = @days.swap_remove(date)
       @crew_calls.retain(call => call.date != date)
       @minor_offsets.retain((key, _) => key.0 != date)
+    }
+    :move_day(from, to, when) => @move_day(from, to, when)
+    :swap_days(one, other) => if one != other and @days.has(one) and @days.has(other) {
+      // No day has begun, and the model has no day on the spare date.
+      set_clock("2027-02-25T00:00:00Z")
+      spare = "2027-03-20"
+      for (from, to) in [(one.text, spare), (other.text, one.text), (spare, other.text)] {
+        expect post_move(@office, from, to).status() == 200
+      }
+
+      @exchange(one, other)
     }
     :add_call(head, date, who, offset) => {
       reply = post_call(@heads[Int(head)], who.name, offset.minutes, date: date.text)
@@ -271,6 +291,40 @@ fn Shoot.take_step(edit self, step: Step) {
       @roll[minor] = OnRoll { id: post_minor(@teacher, minor.name, 600).text_at("id"), rest: 600 }
     }
   }
+}
+
+fn Shoot.move_day(edit self, from: Date, to: Date, when: When) {
+  if from == to or not @days.has(from) {
+    expect post_move(@office, from.text, to.text).status() == if from == to { 400 } else { 404 }
+    return
+  }
+
+  (start, now, wrap) = go_to(when, from, @days[from])
+  reply = post_move(@office, from.text, to.text)
+  if @days.has(to) or start <= now < wrap + 7 * 1440 {
+    expect reply.status() == 409
+    expect reply.text_at("code") == if @days.has(to) { "date_taken" } else { "day_begun" }
+    return
+  }
+
+  expect reply.status() == 200
+
+  // Whatever the rule for moving a day is, nobody may still be resting after it.
+  expect now < start or @roll.all((_, minor) => wrap + minor.rest <= now)
+  @exchange(from, to)
+}
+
+// Each of two dates gets the other's day and calls, if it has any.
+fn Shoot.exchange(edit self, one: Date, other: Date) {
+  @days = Map.of_pairs(@days.map((date, day) => (date.exchanged(one, other), day)))
+  for edit call in @crew_calls { call.date = call.date.exchanged(one, other) }
+  @minor_offsets = Map.of_pairs(@minor_offsets.map((key, offset) => {
+    ((key.0.exchanged(one, other), key.1), offset)
+  }))
+}
+
+fn Date.exchanged(self, one: Date, other: Date) -> Date {
+  if self == one { other } else if self == other { one } else { self }
 }
 
 fn Shoot.copy_day(edit self, head: Head, from: Date, to: Date) {
@@ -451,8 +505,7 @@ fn busy_shoot() -> Shoot {
   shoot
 }
 
-test "the server agrees with a plain model of a shoot" (steps: Steps) {
-  set_time_limit(5m)
+fn compare_after_each(steps: [Step]) {
   with_server(() => {
     var shoot = busy_shoot()
     for step in steps {
@@ -461,4 +514,22 @@ test "the server agrees with a plain model of a shoot" (steps: Steps) {
       shoot.expect_calls_a_rest_apart()
     }
   })
+}
+
+test "the server agrees with a plain model of a shoot" (steps: Steps) {
+  set_time_limit(5m)
+  compare_after_each(steps)
+}
+
+// Generated steps seldom free a date and then move a day to it.
+test "it agrees when a late day is moved from each date to each other" {
+  set_time_limit(5m)
+  (from, to) = (each(Date.all), each(Date.all))
+  compare_after_each([
+    :set_day(from, :late, :west),
+    :remove_day(to, :before_call),
+    :move_day(from, to, :overnight),
+    :move_day(from, to, :before_call),
+    :move_day(to, from, :after_week),
+  ])
 }
