@@ -156,6 +156,30 @@ def fill_minors(day_before, date):
     assert [(call["call_time"], call["name"]) for call in sheet] == expected
 
 
+def move_full_day(date):
+    """Moves the day that has the most calls, in a shoot that has no room for another day."""
+    office, gus, cam, teacher = map(Client, ["office", "gus", "cam", "teacher"])
+
+    def calls_on(day):
+        crew = [call for head in [gus, cam] for call in head.pages(f"/days/{day}/calls?limit=200")]
+        assert all(call.pop("date") == str(day) for call in crew)
+        return crew, teacher.send("GET", f"/days/{day}/minors")["items"]
+
+    crew, minors = calls_on(date)
+    assert (len(crew), len(minors)) == (CALLS + 1, MINORS)
+    later = date + datetime.timedelta(days=7)
+    assert office.send("POST", f"/days/{date}/move", {"to": str(later)})["date"] == str(later)
+    gus.send("GET", f"/days/{date}/calls", status=404)
+
+    # A week on, the late wrap holds nobody.
+    moved_crew, moved_minors = calls_on(later)
+    assert moved_crew == crew
+    assert [(call["call_time"], call["name"]) for call in moved_minors] == [("07:00", label(n)) for n in range(MINORS)]
+
+    office.send("POST", f"/days/{later}/move", {"to": str(date)})
+    assert calls_on(date) == (crew, minors)
+
+
 def change_full_day(date):
     office = Client("office")
     office.send("PUT", f"/days/{date}", {"general_call": "07:00", "wrap": "20:00", "utc_offset_minutes": 0})
@@ -168,6 +192,7 @@ def keep_yesterday():
     date = datetime.datetime.now(datetime.timezone.utc).date() - datetime.timedelta(days=1)
     office.send("PUT", f"/days/{date}", {"general_call": "07:00", "wrap": "19:00", "utc_offset_minutes": 0})
     assert office.send("DELETE", f"/days/{date}", status=409)["code"] == "day_begun"
+    assert office.send("POST", f"/days/{date}/move", {"to": "9999-12-31"}, 409)["code"] == "day_begun"
 
 
 def wait_until_ready(server):
@@ -199,6 +224,7 @@ try:
     fill_calls(date)
     fill_crew(dates)
     fill_minors(day_before, date)
+    move_full_day(date)
     change_full_day(date)
     keep_yesterday()
 finally:
