@@ -142,10 +142,13 @@ def fill_crew(dates):
 
 def fill_minors(day_before, date):
     teacher = Client("teacher")
-    for n in range(MINORS):
-        minor = teacher.send("POST", "/minors", {"name": label(n), "rest_minutes": 720 - n % 720}, 201)
+    roll = [{"name": label(n), "rest_minutes": 720 - n % 720} for n in range(MINORS)]
+    ids = [teacher.send("POST", "/minors", minor, 201)["id"] for minor in roll]
+    columns = "minor_call (date, minor_id, role, location, planned_offset_minutes)"
+    load(columns, [(date, ids[n], label(n), label(n), 0) for n in range(MINORS - 100)])
+    for n in range(MINORS - 100, MINORS):
         call = {"role": label(n), "location": label(n), "offset_minutes": 0}
-        teacher.send("PUT", f"/days/{date}/minors/{minor['id']}", call)
+        teacher.send("PUT", f"/days/{date}/minors/{ids[n]}", call)
     assert teacher.send("POST", "/minors", {"name": "Zoe", "rest_minutes": 720}, 409)["code"] == "full"
     assert [minor["name"] for minor in teacher.send("GET", "/minors")["items"]] == [label(n) for n in range(MINORS)]
 
