@@ -90,6 +90,25 @@ data MoveRequest is Json { to: Date }
 
 // The database's keys take its calls along, so nothing here can depend on a minor's.
 fn move_day(office: Office, edit tx: Tx, date: http.Later<Date>, request: MoveRequest) -> Day {
+  // The harm: a day's wrap leaves its date while a minor could still be resting after it.
+  claim before access.editable_days(_) {
+    any http.Later<Date>.read returned asked {
+      any find(_, found) returned day {
+        any Clock.now returned now { found == asked and not rest.may_owe_rest(day, now) }
+      }
+    }
+  }
+
+  // Nothing is written unless the new date is free.
+  claim before access.editable_days(_) { on(_, request.to) returned none }
+
+  // Any other day that's found is moved.
+  claim not (on(_, request.to) returned none and find returned _)
+    or Tx.execute_one<Day> called
+    or any find returned day {
+      any Clock.now returned now { rest.may_owe_rest(day, now) }
+    }
+
   // Every 400 for `to`, even the database's for year 0000, comes before any 404 for the path.
   is_taken = on(edit tx, request.to) is not none
   from = date.read()
