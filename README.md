@@ -4,7 +4,7 @@ An HTTP service, on Postgres, for one film shoot's staggered calls.
 
 - **A department head** keeps a crew list, adds their own crew's calls or copies another day's, moves each by its offset from the general call, and filters, searches and sorts them. A member's call shows whether it cuts into their turnaround.
 - **The set teacher** keeps the performers who are minors, and their calls. Nobody else sees those.
-- **The production office** keeps the shooting days, the departments and the heads' accounts.
+- **The production office** keeps the shooting days, the departments and the heads' accounts. It can move a day to another date, with all of its calls.
 
 ## Running it
 
@@ -52,6 +52,7 @@ This sets up two days, a grip and a minor. It needs curl 7.82 or later.
 | | `POST /password` | `password`, `new_password`. The reply has a new `token` |
 | | `GET /days` | |
 | Office | `PUT`, `DELETE /days/:date` | `general_call`, `wrap`, `utc_offset_minutes` |
+| | `POST /days/:date/move` | `to`, an earlier or later date. The reply is the day at that date |
 | | `GET`, `POST /departments` | `name` |
 | | `GET`, `POST /heads`, `DELETE /heads/:id` | `name`, `password`, `department_id` |
 | Head | `GET`, `POST /crew`, `PATCH`, `DELETE /crew/:id` | `name`, `role`, `turnaround_minutes`. The list is in the order of names |
@@ -63,7 +64,7 @@ This sets up two days, a grip and a minor. It needs curl 7.82 or later.
 | | `GET /days/:date/minors` | The reply has all of that day's minors at once |
 | | `PUT`, `DELETE /days/:date/minors/:id` | `role`, `location`, `offset_minutes` |
 
-Other lists come in pages of up to 200. Pass `limit`, and a page's `next` as `after`. To retry the POST of a call, a copy, a member, a minor or a department safely, send an `Idempotency-Key` header. A repeat gets the first reply, even if the call's time, name or `short_by_minutes` has changed since.
+Other lists come in pages of up to 200. Pass `limit`, and a page's `next` as `after`. To retry the POST of a call, a copy, a move, a member, a minor or a department safely, send an `Idempotency-Key` header. A repeat gets the first reply, even if the call's date, time, name or `short_by_minutes` has changed since.
 
 A member has at most one call on a day, and a second gets 409 `already_called`. A copy leaves those who are already called alone, and skips calls by name.
 
@@ -71,7 +72,9 @@ A member's call shows their `crew_id`, and `short_by_minutes`, the minutes from 
 
 A day's `wrap` is the planned one until the office puts the real one. `utc_offset_minutes` is how far that day's clock is ahead of UTC, such as -480 for a winter day in Los Angeles, so that a change of clocks doesn't shorten a rest. Write the wrap on the same clock as the general call. If the clocks go back an hour during a night shoot, a wrap at 02:30 by the new time is 27:30.
 
-A day can't be removed from the moment of its general call until seven days after its wrap, which is the longest rest. In that time, by the server's clock and the day's `utc_offset_minutes`, the reply is 409 `day_begun`, whether or not the shoot has minors. The office may still correct any day's times, and the times that are stored decide. So if a day is called off after it has begun, give it its real wrap.
+A move takes all of the day's calls along, the minors' too, and the old date then gets 404. A `to` that's already a shooting day gets 409 `date_taken`, so to swap two days, go through a free date. Nobody is notified, and the new dates may hold a minor or make a call short, on other days too. A move takes about a second for each 10,000 calls on the day, and a request has 30 seconds.
+
+A day can't be removed or moved from the moment of its general call until seven days after its wrap, which is the longest rest. In that time, by the server's clock and the day's `utc_offset_minutes`, the reply is 409 `day_begun`, whether or not the shoot has minors. The office may still correct any day's times, and the times that are stored decide. So if a day is called off after it has begun, give it its real wrap.
 
 The teacher can't set a call that falls in the minor's rest. If a later change would put it there, the call moves to the end of the rest, and shows `is_held` beside its `planned_offset_minutes`.
 
@@ -100,7 +103,7 @@ They don't prove that no reply depends on a minor or on another department, sinc
 
 - One test tries every route as another department's head. Two compare a head's replies with and without another department's call or member.
 - Two compare the replies to other callers with and without a minor, even where a name or an idempotency key is the same as the minor's.
-- No key, rule or view in the database involves the minors' tables, apart from the two that remove a minor's calls. A minor's name doesn't reach the log, and no list of minors has a cursor that could put one in a URL.
+- No key, rule or view in the database involves the minors' tables, apart from the two that remove a minor's calls, or move them with their day. A minor's name doesn't reach the log, and no list of minors has a cursor that could put one in a URL.
 
 Nothing checks whether the time that a reply takes gives anything away.
 
@@ -136,11 +139,13 @@ Finding a member's calls in those 12 days and their turnaround is only tested, a
 
 Checked at run time: the database refuses a member's second call on a day, and a call whose department or name isn't its member's.
 
-### Removing a day
+### Removing or moving a day
 
-Proved: the route only removes a day if, by the times that it loaded and the server's clock, the day hasn't begun or even the longest rest after its wrap has ended. It doesn't refuse any other. No code writes to the days but that route and the one that sets a day's times.
+Proved: the route only removes a day if, by the times that it loaded and the server's clock, the day hasn't begun or even the longest rest after its wrap has ended. It doesn't refuse any other. A day is only moved on that same condition, and once the new date has been found to be free. Once the day has been loaded, the route refuses no other move. No code writes to the days but those two routes and the one that sets a day's times.
 
-That the statement removes just that day, and that setting a day's times removes none, is only tested. Nothing checks that the server's clock is right, or that the times which the office gives are true.
+That each statement removes or moves just that day, and that setting a day's times removes none, is only tested. Nothing checks that the server's clock is right, or that the times which the office gives are true.
+
+The database's keys take a moved day's calls along, in the same transaction. That none is lost, doubled or left behind, that a refused move changes nothing, and the order of its refusals are only tested. The tests have moves that race with each other, with new calls and with a day's times, and src/model.tests moves and swaps days.
 
 ### Everything else
 
