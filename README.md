@@ -84,20 +84,20 @@ Nobody is notified when a minor's call moves or loses its time, so the teacher s
 
 ## What's proved, and what's tested
 
-A proof sees which tables a request reaches and what it does with the rows that it gets. It doesn't see what a statement does in Postgres, so each proof below stops there.
+A proof sees which tables a request reaches and what it does with the rows that it gets. It doesn't see what a statement does in Postgres, so each proof below stops there. "Loaded" means read from the database for that request. That the right rows are loaded is only tested.
 
 ### Who reaches which rows
 
 Proved for every route, including any that's added later (src/main.stet and src/access.stet):
 
-- A request only reaches the minors' tables once its caller has been found to be the set teacher. Whoever is found to be the teacher is let in, and only the server's settings appoint one.
-- Only appointing someone gets the library's permission to edit any account.
-- The office's account and the teacher's are made with the same role, and nothing calls the library's function for changing one.
+- A request only reaches the minors' tables once its caller has been found to be the set teacher. Whoever is found to be the teacher is let in, and only the server's settings appoint one. But when the office removes or moves a day, the database itself removes or moves the minors' calls.
+- Only the code that appoints the office or the teacher from the settings gets the server library's permission to edit every account.
+- The office doesn't outrank the teacher. Their accounts are made with the same role, and nothing asks the library to change a role.
 - The teacher's requests can't write to the days, the departments, the heads, the crew lists or the crew calls, so they can't copy a minor into those.
 - A head's request only reaches crew lists and crew calls through a filter on one department, and only after the library has accepted the caller as a head of that department. That goes for searches, counts, copies and pages too.
 - Only the office's requests write to the tables of days, departments and heads.
 
-These trust the server library to identify the caller, to apply that filter, and to refuse a statement that names a table directly. Looking up who holds the teacher's post or the office's is only tested. So is the library's refusal to let the office's own permission cover an account of that same role.
+These trust the server library to identify the caller, to apply that filter, and to refuse a statement that names a table directly. Looking up who holds the teacher's post or the office's is only tested. So is the library's refusal to let the office edit an account of its own rank, such as the teacher's.
 
 They don't prove that no reply depends on a minor or on another department, since the database's own keys and rules, or a stored reply, could still tell. That's only tested:
 
@@ -105,7 +105,7 @@ They don't prove that no reply depends on a minor or on another department, sinc
 - Two compare the replies to other callers with and without a minor, even where a name or an idempotency key is the same as the minor's.
 - No key, rule or view in the database involves the minors' tables, apart from the two that remove a minor's calls, or move them with their day. A minor's name doesn't reach the log, and no list of minors has a cursor that could put one in a URL.
 
-Nothing checks whether the time that a reply takes gives anything away.
+Nothing checks whether the time that a reply takes gives anything away, and a move does take longer when many minors are called on the day.
 
 ### Call times
 
@@ -113,8 +113,8 @@ Proved, for all inputs:
 
 - Every time from 00:00 to 99:59 is written as HH:MM and reads back as the same minutes. No other text is read as a time.
 - In each reply that isn't a repeat, a call's time is the general call of the day that was loaded for it, plus the offset that's shown with it.
-- A minor's call is never before the end of their rest after the wrap of any earlier day that was loaded, and never after its own day's wrap. It's at the planned time if that's allowed, and otherwise at the first minute that is. It has no time only if that would be after the wrap.
-- A minor's calls on two days' lists are at least their rest apart, in real minutes, so long as the earlier day was loaded for the later one.
+- A minor's call is never before the end of their rest after the wrap of any earlier day that was loaded, and never after its own day's wrap. It's at the planned time if that's allowed, and otherwise at the first later minute that is. It has no time only if there's no such minute.
+- A minor's calls on two days' lists are at least their rest apart, in real minutes, so long as the earlier day was loaded for the later one, and its times didn't change between the two lists.
 - The teacher's list has every minor whose call was loaded for it, and nobody else, each with their own name, role, location, rest and planned offset.
 - `is_held` is true exactly when a call isn't at its planned time.
 - Calls with no time come first on that list, and then the earliest. Those at the same time stay in the order that they were loaded in.
@@ -141,7 +141,14 @@ Checked at run time: the database refuses a member's second call on a day, and a
 
 ### Removing or moving a day
 
-Proved: the route only removes a day if, by the times that it loaded and the server's clock, the day hasn't begun or even the longest rest after its wrap has ended. It doesn't refuse any other. A day is only moved on that same condition, and once the new date has been found to be free. Once the day has been loaded, the route refuses no other move. No code writes to the days but those two routes and the one that sets a day's times.
+Proved, by the day's times as they were loaded and the server's clock:
+
+- No day is removed or moved from its general call until seven days after its wrap.
+- A day is only moved to a date that has been found to be free.
+- Outside that time, the removal of a day that has been loaded is never refused. Nor is its move, once the new date has been found to be free.
+- No code writes to the days but those two routes and the one that sets a day's times.
+
+That doesn't protect every rest. A day can be removed or moved before its general call, even if a minor has already come in. And the office can change any day's times, so if it puts the general call later than now, a day that had begun can be removed or moved. Either way, no rest then follows from the old date.
 
 That each statement removes or moves just that day, and that setting a day's times removes none, is only tested. Nothing checks that the server's clock is right, or that the times which the office gives are true.
 
