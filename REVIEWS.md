@@ -32,3 +32,37 @@ README.md or NOTES.md names each of these gaps, apart from the last. I saw each 
 5. **The office can read any crew's calls,** by making itself a head's account in that department. The other heads aren't told.
 6. **The time that a move takes shows the office that many minors are called.** On a day with no crew, the median was 3.5 to 4.5 ms with no minors, 5 ms with 30 and 61 ms with 1,900. I couldn't tell one minor from none.
 7. **A repeat doesn't always get the first reply,** though README.md and NOTES.md say so. Once its call or member has been removed, it gets 409 `already_done`. And a key only lasts a day: with the stored key aged by 25 hours, a repeat of a call by name added a second call. Both are the server library's rules.
+
+## 2027-01-07, at 59128f0
+
+This one looks where the review above didn't. I found one more bug, a false refusal when two callers act at once. I saw no lost or doubled call, no row shown to the wrong caller, and no 500 or panic. The code hasn't changed, so that review's bug and gaps still stand.
+
+### What I tried
+
+All of it was on the built server, with Postgres 15.
+
+- 64,000 mixed requests from 16 callers at once, with renames and removals of members, calls, minors and days. Then 200 races for each of 18 pairs, of the office's move, removal or change of a day against a head's or the teacher's change on it.
+- Odd and lookalike account names, odd passwords, malformed patches, unknown fields, odd queries and paths, `HEAD`, and README.md's example.
+- Damaged cursors, and cursors whose call was removed, renamed or moved between pages.
+- One idempotency key on another day, with another body, after a refusal, in a new session, and 12 times at once.
+- Cutting the database's connections during 2,289 new calls, with a retry of each 503. Each call was saved once.
+- Starting with missing, swapped, taken and weak settings, and four copies appointing a new teacher at once.
+- Upgrading a database from the first build, b4b9506. Its sessions, calls and keys still worked, and its day moved whole.
+- Renaming and removing members, and the `short` filter, in a department with 300,000 calls. None took over 0.2 s.
+
+### Bugs
+
+1. **Moving or removing a day can get a false 409 if a head is removing one of its calls at that moment.**
+   - Input: 2027-10-02 is 07:00 to 19:00, and 10-08 is free. A head has called Bo and Cy by name on 10-02, both at offset 0. At the same moment, the head sends `DELETE /calls/:id` for Cy, and the office sends `POST /days/2027-10-02/move` with `{"to":"2027-10-08"}`.
+   - Right answer: 200, with Bo on 10-08. Both requests are allowed in either order. NOTES.md gives a move only the refusals 400, 404, `date_taken` and `day_begun`, and README.md says that a move to a free date, or a removal, is never refused for a day that hasn't begun.
+   - What it did: the head got 204, and the office got 409 `{"error":"That would put a crew call before 00:00 or after 99:59."}`, though both calls were at 07:00. That happened in 8 of 200 tries, and in 37 of 200 with an `Idempotency-Key`. With `DELETE /days/2027-10-02` in place of the move, it got the same 409 for 204 in 4 of 200.
+   - Bo stayed on 10-02, and the same request worked when it was sent again. But the reply gives the office no reason to try again, and blames a call that it can't see. None of the other 16 pairs got such a refusal.
+
+### For the owner to decide
+
+I saw each of these happen. The first two follow from rules in NOTES.md or README.md, and neither file warns of the last two.
+
+1. **A member who's removed and added again loses their warnings, and can be called twice.** After a 25:30 wrap, Ada's 06:15 call is short by 315. Her head removes her by mistake, and adds her again. `short=true` then has `total` 0, and calling her at 06:15 gets 201, short by 0, beside her old call. Her old calls can't be made hers again.
+2. **A search misses a name whose accented letter is in the other case.** `search=émile` doesn't find Émile, though `search=ÉMILE` does. Nor does José find a José whose accent was typed as a separate mark. A head could take them as not called.
+3. **A late repeat of `PUT /days/:date` undoes the real wrap, even under its `Idempotency-Key`.** The office puts a wrap of 19:00 with a key, and then 25:30, which holds Zoe's 08:00 call on the next day until 13:30. A repeat of the first request gets 200, and she's back at 08:00. README.md only offers keys for POSTs, but NOTES.md's rule about a repeat names no routes, and this one takes the key and ignores it.
+4. **A start that fails can still end the office's account.** With a good new `OFFICE_NAME` and a new `TEACHER_NAME` whose password is too weak, the server doesn't start, and its error names only the teacher's settings. But the old office already gets 401 on a copy that's still running, and the old settings no longer start a server. The new office name does, once the teacher's settings are mended.
