@@ -119,6 +119,26 @@ test "a day that's moved into the past just as it's removed is kept with those t
   })
 }
 
+test "a late repeat of a day's times gets the first reply, and saves nothing" {
+  with_server(() => {
+    shoot = three_days()
+    _ = put_minor_call(shoot.teacher, shoot.zoe, 60)
+    retrying = shoot.office.with_header("idempotency-key", "k")
+    planned = put_day(retrying, "2027-03-01")
+    expect put_day(shoot.office, "2027-03-01", wrap: "25:30").status() == 200
+
+    repeated = put_day(retrying, "2027-03-01")
+    expect repeated.status() == 200 and repeated.body == planned.body
+    expect shoot.office.get("/days").text_at("items.0.wrap") == "25:30"
+    expect shoot.calls("2027-03-02")[2] == "13:30 Zoe"
+
+    expect post_move(shoot.office, "2027-03-01", "2027-03-08").status() == 200
+    expect put_day(retrying, "2027-03-01").body == planned.body
+    expect put_day(retrying, "2027-03-01", wrap: "20:00").text_at("code") == "key_reused"
+    expect shoot.dates() == ["2027-03-02", "2027-03-04", "2027-03-08"]
+  })
+}
+
 // ## Moving a day
 
 pub fn post_move(client: TestClient, from: Str, to: Str) -> Reply {

@@ -269,6 +269,30 @@ test "a repeat of a call is refused if the wrap has run late since" {
   })
 }
 
+test "a late repeat of a call saves nothing, and shows the call as it now stands" {
+  with_server(() => {
+    (office, teacher, zoe) = two_days()
+    retrying = teacher.with_header("idempotency-key", "k")
+    expect put_minor_call(retrying, zoe, 60).text_at("call_time") == "08:00"
+    expect put_minor_call(teacher, zoe, 180).status() == 200
+
+    changed = put_minor_call(retrying, zoe, 60)
+    expect changed.status() == 200 and changed.text_at("call_time") == "10:00"
+    expect changed.int_at("planned_offset_minutes") == 180
+
+    _ = put_day(office, "2027-03-01", wrap: "25:30")
+    held = put_minor_call(retrying, zoe, 60)
+    expect held.status() == 200 and held.text_at("call_time") == "13:30"
+    expect held.json_at("is_held") == "true"
+    expect teacher.get("/days/2027-03-02/minors").json_at("items") == "[{held.body}]"
+
+    expect teacher.delete("/days/2027-03-02/minors/{zoe}").status() == 204
+    gone = put_minor_call(retrying, zoe, 60)
+    expect gone.status() == 409 and gone.text_at("code") == "already_done"
+    expect listed(teacher).is_empty()
+  })
+}
+
 test "a minor whose rest outlasts the day is still listed, first, with no time" {
   with_server(() => {
     (_, teacher, zoe) = two_days()
