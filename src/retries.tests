@@ -1,0 +1,149 @@
+// Sends writes of every kind, each under a key of its own, and then sends them all again. Whatever
+// has happened since, a repeat has to leave every stored row as it is.
+import json
+import server/scenarios { Reply, TestClient, served_routes }
+import server/test_db
+import ./crew { post_member }
+import ./crew_calls { call_member, copy_day, post_call }
+import ./days { post_move, put_day, set_clock }
+import ./departments { new_head, post_department }
+import ./main { with_server }
+import ./minor_calls { put_minor_call }
+import ./minors { post_minor }
+import ./sign_in { signed_in }
+
+with scenarios
+
+table Route      | text: Str {
+  set_day        | "PUT /days/:date"
+  add_department | "POST /departments"
+  add_member     | "POST /crew"
+  change_member  | "PATCH /crew/:id"
+  add_call       | "POST /days/:date/calls"
+  change_call    | "PATCH /calls/:id"
+  copy_calls     | "POST /days/:date/calls/copy"
+  add_minor      | "POST /minors"
+  change_minor   | "PATCH /minors/:id"
+  call_minor     | "PUT /days/:date/minors/:id"
+  cancel_minor   | "DELETE /days/:date/minors/:id"
+  remove_call    | "DELETE /calls/:id"
+  remove_member  | "DELETE /crew/:id"
+  remove_minor   | "DELETE /minors/:id"
+  move_day       | "POST /days/:date/move"
+  remove_day     | "DELETE /days/:date"
+}
+
+// These change accounts, and no day or call.
+const account_routes: [Str] = [
+  "POST /login",
+  "POST /logout",
+  "POST /password",
+  "POST /heads",
+  "DELETE /heads/:id",
+]
+
+// Two writes by one route go to the same row, and `n` makes their values differ.
+type Variation = Int where 0 <= it <= 2
+data Write { route: Route, n: Variation }
+type Writes = List<Write> where it.size <= 10
+
+// `ada`, `call` and `zoe` are the ids of a member, a call by name and a minor.
+data Shoot {
+  office: TestClient,
+  teacher: TestClient,
+  gus: TestClient,
+  ada: Text,
+  call: Text,
+  zoe: Text,
+}
+
+const date = "2027-03-02"
+
+fn new_shoot() -> Shoot {
+  set_clock("2027-01-07T12:00:00Z")
+  (office, teacher) = (signed_in("office"), signed_in("teacher"))
+  for day in ["2027-03-01", date] { _ = put_day(office, day) }
+  gus = new_head(office, "gus")
+  (ada, zoe) = (post_member(gus, "Ada").text_at("id"), post_minor(teacher, "Zoe").text_at("id"))
+  _ = call_member(gus, ada, "2027-03-01")
+  _ = put_minor_call(teacher, zoe, 0)
+  call = post_call(gus, "Bo", 0, date: date).text_at("id")
+  Shoot { office, teacher, gus, ada, call, zoe }
+}
+
+fn Shoot.send(self, write: Write, key: Str) -> Reply {
+  office = @office.with_header("idempotency-key", key)
+  teacher = @teacher.with_header("idempotency-key", key)
+  gus = @gus.with_header("idempotency-key", key)
+  n = write.n
+  renamed = json.object().put("name", "Name {n}").finish()
+  match write.route {
+    :set_day => put_day(office, date, wrap: "2{n}:00")
+    :add_department => post_department(office, "Unit {n}")
+    :add_member => post_member(gus, "Cy")
+    :change_member => gus.patch("/crew/{@ada}", renamed)
+    :add_call => post_call(gus, "Dee", n, date: date)
+    :change_call => gus.patch("/calls/{@call}", renamed)
+    :copy_calls => copy_day(gus, "2027-03-01", date)
+    :add_minor => post_minor(teacher, "Kit")
+    :change_minor => teacher.patch("/minors/{@zoe}", renamed)
+    :call_minor => put_minor_call(teacher, @zoe, n)
+    :cancel_minor => teacher.delete("/days/{date}/minors/{@zoe}")
+    :remove_call => gus.delete("/calls/{@call}")
+    :remove_member => gus.delete("/crew/{@ada}")
+    :remove_minor => teacher.delete("/minors/{@zoe}")
+    :move_day => post_move(office, date, "2027-03-1{n}")
+    :remove_day => office.delete("/days/{date}")
+  }
+}
+
+fn stored_rows() -> List<List<Text?>> {
+  test_db.rows("""
+    select shoot_day::text from shoot_day union all select department::text from department
+    union all select crew_member::text from crew_member
+    union all select crew_call::text from crew_call
+    union all select minor::text from minor union all select minor_call::text from minor_call
+    order by 1
+    """)
+}
+
+// Returns how many of the writes were accepted. One that's refused doesn't use up its key.
+fn expect_repeats_save_nothing(shoot: Shoot, writes: [Write]) -> Int {
+  var accepted = List<Int>()
+  for at, write in writes {
+    if shoot.send(write, "{at}").status() < 300 { accepted.push(at) }
+  }
+
+  rows = stored_rows()
+  for at in accepted {
+    repeated = shoot.send(writes[at], "{at}")
+    expect repeated.status() < 300 or repeated.text_at("code") == "already_done"
+    expect stored_rows() == rows
+  }
+
+  accepted.size
+}
+
+test "no repeat saves anything, whichever writes came after it" (writes: Writes) {
+  set_time_limit(5m)
+  with_server(() => { _ = expect_repeats_save_nothing(new_shoot(), writes) })
+}
+
+test "every route that writes is tried, and then has its day and its minor's call set again" {
+  set_time_limit(5m)
+  with_server(() => {
+    for (method, pattern) in served_routes() {
+      text = "{method} {pattern}"
+      expect method == "GET" or account_routes.has(text) or Route.all.any(it => it.text == text)
+    }
+
+    route = each(Route.all)
+    writes = [
+      Write { route, n: 0 },
+      Write { route, n: 1 },
+      Write { route: :set_day, n: 2 },
+      Write { route: :call_minor, n: 2 },
+    ]
+    expect expect_repeats_save_nothing(new_shoot(), writes) >= 2
+  })
+}
