@@ -3,6 +3,7 @@
 ## Open questions about the spec
 
 - **May a day that has begun be moved?** Not for now, though the ticket for moves gives no such refusal. A move removes the day from its date, so its wrap would stop counting there, and a minor who is still resting could be called early. Rule 8 forbids that. So a day that's rained off after its general call gets 409 `day_begun`, and is given its real wrap and set up again by hand. The alternative is to move its calls and leave the day behind, empty, so that its wrap still counts. The old date then wouldn't get 404.
+- **Should `POST /heads` take an `Idempotency-Key`?** It ignores one, and rule 13 only names days and calls. A repeat gets 409 `taken`, but one that arrives after that head has been removed adds them again, with their first password.
 
 ## Rules that must always hold
 
@@ -18,6 +19,7 @@
 10. A member has at most one call on a day.
 11. A move never loses or doubles a call, and leaves none on the old date.
 12. A refused move changes nothing.
+13. A repeat under a live key never undoes a later change to a day or a call.
 
 ## Other rules
 
@@ -49,7 +51,9 @@
 - A moved day keeps its times and its clock, and each of its calls keeps its id, its details and its planned offset. Held calls and `short_by_minutes` follow the new dates, on every day. A move adds no day, so it's never refused as `full`.
 - A move that's wrong in several ways gets the first of 400 for its `to`, 404 for the day, `date_taken` and `day_begun`. It gets `day_begun` just when removing the day would, whatever the new date is.
 - A day may be moved to a date in the past. It has then begun, like a day that's set there.
-- A retry isn't a read. A repeat under an `Idempotency-Key` gets the first reply, so a call's date, time, name and `short_by_minutes` are as they were then. Every `GET` is current.
+- A retry isn't a read. A repeat under an `Idempotency-Key` gets the first reply, so a call's date, time, name and `short_by_minutes` are as they were then, and so are a day's times. Every `GET` is current.
+- A key lasts a day, and then counts as new. A refused request doesn't use it up. If the first reply was a call, a member or a minor that has since been removed, a repeat gets 409 `already_done`.
+- The teacher's `PUT` of a call is the exception. With a key, it shows that minor's call on that date as it now stands, even the first time. If there's none, as when the day has been moved, it gets 409 `already_done`.
 - `role` and `location` match exactly. `search` matches any part of a name, a role or a location, and ignores the case of ASCII letters. Calls at the same time are in the order of their names, which may go by bytes, with Z before a.
 - A session ends 30 days after its sign-in, however much it's used. An account has up to 20, and one more ends the one that was used longest ago.
 - A shoot may have 10,000 days and 2,000 minors, and a department 2,000 members, and 10,000 calls on a day. Past that, the reply is 409 `full`. A crew member's, minor's or department's name, a role or a location has up to 200 characters, and a rest is from a minute to a week. A text with a NUL gets 400, and so does a date in year 0000.

@@ -64,7 +64,9 @@ This sets up two days, a grip and a minor. It needs curl 7.82 or later.
 | | `GET /days/:date/minors` | The reply has all of that day's minors at once |
 | | `PUT`, `DELETE /days/:date/minors/:id` | `role`, `location`, `offset_minutes` |
 
-Other lists come in pages of up to 200. Pass `limit`, and a page's `next` as `after`. To retry the POST of a call, a copy, a move, a member, a minor or a department safely, send an `Idempotency-Key` header. A repeat gets the first reply, even if the call's date, time, name or `short_by_minutes` has changed since.
+Other lists come in pages of up to 200. Pass `limit`, and a page's `next` as `after`.
+
+To retry a change to a day, a call, a member, a minor or a department safely, send an `Idempotency-Key` header. A key lasts a day. A repeat saves nothing, and gets the first reply, even if the day's times or the call's date, time, name or `short_by_minutes` have changed since. But a repeat of the teacher's `PUT` shows the call as it now stands. If the first reply was a call, a member or a minor that has since been removed, a repeat gets 409 `already_done`.
 
 A member has at most one call on a day, and a second gets 409 `already_called`. A copy leaves those who are already called alone, and skips calls by name.
 

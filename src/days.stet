@@ -16,7 +16,7 @@ const max_days = 10_000
 
 pub fn add_routes(edit router: http.Router<Text>) {
   router.read("GET /days", list_days)
-  router.change("PUT /days/:date", set_day, key: :ignored)
+  router.change("PUT /days/:date", set_day)
   router.change("DELETE /days/:date", remove_day)
   router.change("POST /days/:date/move", move_day)
 }

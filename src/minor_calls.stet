@@ -17,9 +17,7 @@ import ./rest
 
 pub fn add_routes(edit router: http.Router<Text>) {
   router.query("GET /days/:date/minors", list_calls)
-
-  // A repeat is worked out afresh, since the first reply's time may no longer be allowed.
-  router.change("PUT /days/:date/minors/:id", set_call, key: :ignored)
+  router.change_then("PUT /days/:date/minors/:id", put_call, show_saved)
   router.change("DELETE /days/:date/minors/:id", remove_call)
 }
 
@@ -258,6 +256,51 @@ fn still_resting(day: Day, earliest: Int) -> error.Error {
     "they're still resting, and the earliest offset is {earliest - day.general_call.minutes}",
     code: "still_resting",
   )
+}
+
+// What's kept under a key is only where the call is, since its first time may not stay allowed. A
+// request that has no key is answered from its own transaction, whatever is changed just after it.
+type Saved = reply(CallView) | call_at(Date, Id<Minors>)
+Saved is Json
+
+fn put_call(
+  teacher: Teacher,
+  edit tx: Tx,
+  request: http.Request,
+  date: Date,
+  id: Id<Minors>,
+  new: Details,
+) -> http.Noted<db.NoNote, Saved> {
+  has_key = request.header("idempotency-key") is not none
+  view = set_call(teacher, edit tx, date, id, new)
+  http.Noted { note: (), reply: if has_key { :call_at(date, id) } else { :reply(view) } }
+}
+
+fn show_saved(teacher: Teacher, edit tx: Tx, saved: Saved) -> CallView? {
+  match saved {
+    :reply(view) => view
+    :call_at(date, id) => current_call(teacher, edit tx, date, id)
+  }
+}
+
+// Returns the call as the teacher's list would show it, or none if it isn't on that date.
+fn current_call(teacher: Teacher, edit tx: Tx, date: Date, id: Id<Minors>) -> CallView? {
+  claim if succeeds and result is some(shown) {
+    any days.find(_, day_date) returned day {
+      any days.before(_, shoot_date) returned shoot {
+        any Tx.one<Call> returned some(call) {
+          day_date == date and shoot_date == date and shown == sheet(day, shoot, [call])[0]
+        }
+      }
+    }
+  }
+
+  call = try tx.one<Call>("""
+    select * from {access.minor_calls(teacher)} join {access.minors(teacher)} on minor.id = minor_id
+    where date = {date} and minor_id = {id}
+    """)
+  day = days.find(edit tx, date)
+  sheet(day, days.before(edit tx, date), [call])[0]
 }
 
 fn remove_call(teacher: Teacher, edit tx: Tx, date: Date, id: Id<Minors>) {

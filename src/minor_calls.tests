@@ -1,9 +1,9 @@
 import tasks
 import server/db
-import server/scenarios { Reply, TestClient }
+import server/scenarios { Reply, TestClient, move_clock }
 import server/test_db
 import ./crew_calls { post_call }
-import ./days { put_day, set_clock }
+import ./days { post_move, put_day, set_clock }
 import ./departments { new_head }
 import ./main { with_server }
 import ./minors { post_minor }
@@ -259,13 +259,59 @@ test "yesterday can't be removed while a minor rests, and the reply is the same 
   })
 }
 
-test "a repeat of a call is refused if the wrap has run late since" {
+test "a repeat of a call shows it held if the wrap has run late since" {
   with_server(() => {
     (office, teacher, zoe) = two_days()
     retrying = teacher.with_header("idempotency-key", "k")
     expect put_minor_call(retrying, zoe, 0).text_at("call_time") == "07:00"
     _ = put_day(office, "2027-03-01", wrap: "22:00")
-    expect put_minor_call(retrying, zoe, 0).text_at("code") == "still_resting"
+    expect put_minor_call(retrying, zoe, 0).text_at("call_time") == "10:00"
+    expect put_minor_call(teacher, zoe, 0).text_at("code") == "still_resting"
+  })
+}
+
+test "a repeat of a call gets already_done once its minor is removed, or its day has left that date" {
+  with_server(() => {
+    (office, teacher, zoe) = two_days()
+    retrying = teacher.with_header("idempotency-key", "k")
+    _ = put_minor_call(retrying, zoe, 0)
+    _ = put_minor_call(teacher, post_minor(teacher, "Kit").text_at("id"), 0)
+    _ = put_minor_call(teacher, zoe, 0, "2027-03-01")
+    change = match each("minor", "day", "move") {
+      "minor" => teacher.delete("/minors/{zoe}")
+      "day" => office.delete("/days/2027-03-02")
+      else => post_move(office, "2027-03-02", "2027-03-08")
+    }
+
+    expect change.status() < 300
+    gone = put_minor_call(retrying, zoe, 0)
+    expect gone.status() == 409 and gone.text_at("code") == "already_done"
+  })
+}
+
+test "a call's key is for one request, and a refusal doesn't use it up" {
+  with_server(() => {
+    (office, teacher, zoe) = two_days()
+    retrying = teacher.with_header("idempotency-key", "k")
+    expect put_minor_call(retrying, zoe, -60).text_at("code") == "still_resting"
+    _ = put_day(office, "2027-03-01", wrap: "18:00")
+    expect put_minor_call(retrying, zoe, -60).text_at("call_time") == "06:00"
+    expect put_minor_call(retrying, zoe, 0).text_at("code") == "key_reused"
+    expect post_minor(retrying, "Kit").text_at("code") == "key_reused"
+
+    // After a day, it counts as new.
+    move_clock(25h)
+    expect put_minor_call(retrying, zoe, 0).text_at("call_time") == "07:00"
+  })
+}
+
+test "a retry of a call finds it saved, even if a reply is lost" {
+  with_server(() => {
+    (_, teacher, zoe) = two_days()
+    retrying = teacher.with_header("idempotency-key", "k")
+    _ = simulate(only: [:lost_reply], () => put_minor_call(retrying, zoe, 60))
+    expect put_minor_call(retrying, zoe, 60).text_at("call_time") == "08:00"
+    expect listed(teacher) == ["08:00 Zoe"]
   })
 }
 
