@@ -157,8 +157,8 @@ data Shoot {
 }
 
 // Each day runs from 07:00 to 19:00, and none has begun.
-fn three_days() -> Shoot {
-  set_clock("2027-02-28T09:00:00Z")
+fn three_days(now: Str = "2027-02-28T09:00:00Z") -> Shoot {
+  set_clock(now)
   (office, teacher) = (signed_in("office"), signed_in("teacher"))
   for date in ["2027-03-01", "2027-03-02", "2027-03-04"] {
     expect put_day(office, date).status() == 200
@@ -339,6 +339,38 @@ test "a day can be moved until its general call, and from a week after its wrap"
 
     set_clock(moment)
     expect post_move(office, "2027-03-01", "2027-03-20").status() == status
+  })
+}
+
+test "a day can't be moved to where it would have begun, and can be moved back from anywhere else" {
+  with_server(() => {
+    shoot = three_days("2027-01-07T12:00:00Z")
+    _ = call_member(shoot.gus, shoot.ada, "2027-03-02")
+    if each(true, false) { _ = put_minor_call(shoot.teacher, shoot.zoe, 60) }
+    at_first = shoot.everything()
+    for to in ["2027-01-04", "2027-01-07", "2026-12-31"] {
+      refused = post_move(shoot.office, "2027-03-02", to)
+      expect refused.status() == 409 and refused.text_at("code") == "date_passed"
+      expect shoot.everything() == at_first
+    }
+
+    // On the second clock, the general call on 01-07 is at 15:00 UTC.
+    for (to, utc_offset) in [("2026-12-30", 0), ("2027-01-07", -480)] {
+      _ = put_day(shoot.office, "2027-03-02", utc_offset: utc_offset)
+      expect post_move(shoot.office, "2027-03-02", to).status() == 200
+      expect post_move(shoot.office, to, "2027-03-02").status() == 200
+    }
+  })
+}
+
+test "a day may be set on a date that has passed, and a move's other refusals come first" {
+  with_server(() => {
+    office = three_days("2027-01-07T12:00:00Z").office
+    expect put_day(office, "2027-01-05").status() == 200
+    expect post_move(office, "2027-03-02", "2027-01-05").text_at("code") == "date_taken"
+    expect post_move(office, "2027-01-05", "2027-01-04").text_at("code") == "day_begun"
+    expect post_move(office, "2027-03-09", "2027-01-04").status() == 404
+    expect post_move(office, "2027-01-04", "2027-01-04").status() == 400
   })
 }
 
