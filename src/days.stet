@@ -99,6 +99,13 @@ fn move_day(office: Office, edit tx: Tx, date: http.Later<Date>, request: MoveRe
     }
   }
 
+  // The harm: a move can't be undone. At one moment, the day has to be free to leave both dates.
+  claim before access.editable_days(_) {
+    any find returned day {
+      any Clock.now returned now { can_go_and_return(day, request.to, now) }
+    }
+  }
+
   // Nothing is written unless the new date is free.
   claim before access.editable_days(_) { on(_, request.to) returned none }
 
@@ -134,4 +141,9 @@ fn move_day(office: Office, edit tx: Tx, date: http.Later<Date>, request: MoveRe
       "update {access.editable_days(office)} set date = {request.to} where date = {from} returning *"
     )
   )
+}
+
+// Says that at `now`, `day` owes no rest where it is, and would owe none on the date `to`.
+spec fn can_go_and_return(day: Day, to: Date, now: Moment) -> Bool {
+  not rest.may_owe_rest(day, now) and not rest.may_owe_rest(Day { ..day, date: to }, now)
 }

@@ -311,6 +311,10 @@ fn Shoot.move_day(edit self, from: Date, to: Date, when: When) {
 
   // Whatever the rule for moving a day is, nobody may still be resting after it.
   expect now < start or @roll.all((_, minor) => wrap + minor.rest <= now)
+
+  // Nor may the day be stuck on its new date.
+  expect post_move(@office, to.text, from.text).status() == 200
+  expect post_move(@office, from.text, to.text).status() == 200
   @exchange(from, to)
 }
 
