@@ -2,7 +2,6 @@
 
 ## Open questions about the spec
 
-- **May a day that has begun be moved?** Not for now, though the ticket for moves gives no such refusal. A move removes the day from its date, so its wrap would stop counting there, and a minor who is still resting could be called early. Rule 8 forbids that. So a day that's rained off after its general call gets 409 `day_begun`, and is given its real wrap and set up again by hand. The alternative is to move its calls and leave the day behind, empty, so that its wrap still counts. The old date then wouldn't get 404.
 - **Should `POST /heads` take an `Idempotency-Key`?** It ignores one, and rule 13 only names days and calls. A repeat gets 409 `taken`, but one that arrives after that head has been removed adds them again, with their first password.
 
 ## Rules that must always hold
@@ -20,6 +19,7 @@
 11. A move never loses or doubles a call, and leaves none on the old date.
 12. A refused move changes nothing.
 13. A repeat under a live key never undoes a later change to a day or a call.
+14. A move that's accepted could be undone at that same moment.
 
 ## Other rules
 
@@ -49,8 +49,9 @@
 - A day begins at its general call, even if someone is called earlier. So one with a 07:00 general call can be removed at 06:30, though a minor came at 05:00, and no rest then follows from it.
 - Removing a day removes all of its calls, and its wrap no longer counts toward a rest or a turnaround. Removing a minor removes their calls.
 - A moved day keeps its times and its clock, and each of its calls keeps its id, its details and its planned offset. Held calls and `short_by_minutes` follow the new dates, on every day. A move adds no day, so it's never refused as `full`.
-- A move that's wrong in several ways gets the first of 400 for its `to`, 404 for the day, `date_taken` and `day_begun`. It gets `day_begun` just when removing the day would, whatever the new date is.
-- A day may be moved to a date in the past. It has then begun, like a day that's set there.
+- A move that's wrong in several ways gets the first of 400 for its `to`, 404 for the day, `date_taken`, `day_begun` and `date_passed`. It gets `day_begun` just when removing the day would, whatever the new date is.
+- A day that has begun can't be moved, until seven days after its wrap. One that's rained off after its general call is given its real wrap, and set up again by hand.
+- A move gets `date_passed` if the day would then be between its general call and seven days after its wrap, whether or not there are minors. A day may be moved further into the past than that, and may be set on any date.
 - A retry isn't a read. A repeat under an `Idempotency-Key` gets the first reply, so a call's date, time, name and `short_by_minutes` are as they were then, and so are a day's times. Every `GET` is current.
 - A key lasts a day, and then counts as new. A refused request doesn't use it up. If the first reply was a call, a member or a minor that has since been removed, a repeat gets 409 `already_done`.
 - The teacher's `PUT` of a call is the exception. With a key, it shows that minor's call on that date as it now stands, even the first time. If there's none, as when the day has been moved, it gets 409 `already_done`.

@@ -78,6 +78,8 @@ A move takes all of the day's calls along, the minors' too, and the old date the
 
 A day can't be removed or moved from the moment of its general call until seven days after its wrap, which is the longest rest. In that time, by the server's clock and the day's `utc_offset_minutes`, the reply is 409 `day_begun`, whether or not the shoot has minors. The office may still correct any day's times, and the times that are stored decide. So if a day is called off after it has begun, give it its real wrap.
 
+Nor can a day be moved to a date where it would be in that time, since it couldn't be moved back. That gets 409 `date_passed`.
+
 The teacher can't set a call that falls in the minor's rest. If a later change would put it there, the call moves to the end of the rest, and shows `is_held` beside its `planned_offset_minutes`.
 
 Nor can the teacher set a call after that day's wrap, which gets 409 `after_wrap`. If a later change leaves a call there, whether it's planned or held there, it's listed first, with `is_held` and a null `call_time` and `offset_minutes`. Its time comes back once one is allowed. Crew calls may be after the wrap.
@@ -146,8 +148,8 @@ Checked at run time: the database refuses a member's second call on a day, and a
 Proved, by the day's times as they were loaded and the server's clock:
 
 - No day is removed or moved from its general call until seven days after its wrap.
-- A day is only moved to a date that has been found to be free.
-- Outside that time, the removal of a day that has been loaded is never refused. Nor is its move, once the new date has been found to be free.
+- A day is only moved to a date that has been found to be free, and where it isn't in that time either. So neither rule stops it from being moved back at that same moment.
+- Outside that time, the route goes on to remove any day that it has loaded. It goes on to move one too, once the new date has been found to be free, unless the day would be in that time there. That the database then accepts the change is only tested.
 - No code writes to the days but those two routes and the one that sets a day's times.
 
 That doesn't protect every rest. A day can be removed or moved before its general call, even if a minor has already come in. And the office can change any day's times, so if it puts the general call later than now, a day that had begun can be removed or moved. Either way, no rest then follows from the old date.

@@ -113,7 +113,7 @@ fn move_day(office: Office, edit tx: Tx, date: http.Later<Date>, request: MoveRe
   claim not (on(_, request.to) returned none and find returned _)
     or Tx.execute_one<Day> called
     or any find returned day {
-      any Clock.now returned now { rest.may_owe_rest(day, now) }
+      any Clock.now returned now { not can_go_and_return(day, request.to, now) }
     }
 
   // Every 400 for `to`, even the database's for year 0000, comes before any 404 for the path.
@@ -129,10 +129,19 @@ fn move_day(office: Office, edit tx: Tx, date: http.Later<Date>, request: MoveRe
   }
 
   // Its wrap would stop counting where it was, just as if it were removed.
-  if rest.must_keep(day, Clock.now()) {
+  now = Clock.now()
+  if rest.must_keep(day, now) {
     fail error.conflict(
       "a day can't be moved from its general call until seven days after its wrap",
       code: "day_begun",
+    )
+  }
+
+  // It couldn't be moved back from there.
+  if rest.must_keep(Day { ..day, date: request.to }, now) {
+    fail error.conflict(
+      "on that date, the day would be between its general call and seven days after its wrap",
+      code: "date_passed",
     )
   }
 

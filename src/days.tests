@@ -363,6 +363,22 @@ test "a day can't be moved to where it would have begun, and can be moved back f
   })
 }
 
+test "a date has passed from the day's general call there until a week after its wrap" {
+  with_server(() => {
+    office = signed_in("office")
+    _ = put_day(office, "2027-03-20", utc_offset: -480)
+    (moment, status) = each(
+      ("2027-03-01T14:59:59Z", 200),
+      ("2027-03-01T15:00:00Z", 409),
+      ("2027-03-09T02:59:59Z", 409),
+      ("2027-03-09T03:00:00Z", 200),
+    )
+
+    set_clock(moment)
+    expect post_move(office, "2027-03-20", "2027-03-01").status() == status
+  })
+}
+
 test "a day may be set on a date that has passed, and a move's other refusals come first" {
   with_server(() => {
     office = three_days("2027-01-07T12:00:00Z").office

@@ -307,6 +307,12 @@ fn Shoot.move_day(edit self, from: Date, to: Date, when: When) {
     return
   }
 
+  later = to.midnight - from.midnight
+  if start + later <= now < wrap + later + 7 * 1440 {
+    expect reply.status() == 409 and reply.text_at("code") == "date_passed"
+    return
+  }
+
   expect reply.status() == 200
 
   // Whatever the rule for moving a day is, nobody may still be resting after it.
@@ -535,5 +541,6 @@ test "it agrees when a late day is moved from each date to each other" {
     :move_day(from, to, :overnight),
     :move_day(from, to, :before_call),
     :move_day(to, from, :after_week),
+    :move_day(from, to, :after_week),  // An earlier date was refused above, as it had passed.
   ])
 }
