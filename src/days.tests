@@ -468,6 +468,33 @@ test "a call that's made just as its day is moved goes along, or is refused" {
   })
 }
 
+test "a day is moved or removed, though a head removes one of its calls at that moment" {
+  set_time_limit(5m)
+  with_server(() => {
+    shoot = three_days()
+    _ = post_call(shoot.gus, "Bo", 0, date: "2027-03-02")
+    cy = post_call(shoot.gus, "Cy", 0, date: "2027-03-02").text_at("id")
+    (is_move, has_key) = (each(true, false), each(true, false))
+    office = if has_key { shoot.office.with_header("idempotency-key", "k") } else { shoot.office }
+    statuses = simulate(only: [], () => tasks.map_index(2, i => {
+      reply = match (i, is_move) {
+        (0, true) => post_move(office, "2027-03-02", "2027-03-08")
+        (0, false) => office.delete("/days/2027-03-02")
+        else => shoot.gus.delete("/calls/{cy}")
+      }
+
+      reply.status()
+    }))
+
+    if is_move {
+      expect statuses == [200, 204] and shoot.calls("2027-03-08") == ["07:00 Bo", "", ""]
+    } else {
+      expect statuses == [204, 204] or statuses == [204, 404]
+      expect shoot.dates() == ["2027-03-01", "2027-03-04"]
+    }
+  })
+}
+
 test "a day that's set on either date just as one is moved comes before the move, or after it" {
   with_server(() => {
     shoot = three_days()
