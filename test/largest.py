@@ -1,31 +1,9 @@
 #!/usr/bin/env python3
 """Fills the built server to each of its quotas, with the longest texts, and reads it all back."""
-import csv, datetime, http.client, io, json, os, subprocess, time, urllib.parse, uuid
+import csv, datetime, io, os, subprocess, urllib.parse, uuid
+from serving import Client, running_server
 
 DAYS, CALLS, MINORS, MEMBERS = 10_000, 10_000, 2_000, 2_000
-
-
-class Client:
-    def __init__(self, name):
-        self.connection = http.client.HTTPConnection("127.0.0.1", os.environ["PORT"], timeout=60)
-        self.headers = {"content-type": "application/json"}
-        token = self.send("POST", "/login", {"name": name, "password": f"{name}'s password"})["token"]
-        self.headers["authorization"] = f"Bearer {token}"
-
-    def send(self, method, path, body=None, status=200):
-        self.connection.request(method, path, body and json.dumps(body).encode(), self.headers)
-        reply = self.connection.getresponse()
-        text = reply.read()
-        assert reply.status == status, (method, path, reply.status, text[:300])
-        return json.loads(text) if text else None
-
-    def pages(self, path):
-        page = self.send("GET", path)
-        items = page["items"]
-        while page.get("next"):
-            page = self.send("GET", f"{path}&after={page['next']}")
-            items += page["items"]
-        return items
 
 
 def load(table, rows):
@@ -198,30 +176,7 @@ def keep_yesterday():
     assert office.send("POST", f"/days/{date}/move", {"to": "9999-12-31"}, 409)["code"] == "day_begun"
 
 
-def wait_until_ready(server):
-    for _ in range(600):
-        assert server.poll() is None, "the server stopped"
-        try:
-            probe = http.client.HTTPConnection("127.0.0.1", os.environ["PORT"], timeout=5)
-            probe.request("GET", "/healthz")
-            if probe.getresponse().status == 200:
-                return
-        except OSError:
-            pass
-        time.sleep(0.1)
-    raise SystemExit("the server didn't start")
-
-
-settings = {
-    "OFFICE_NAME": "office",
-    "OFFICE_PASSWORD": "office's password",
-    "TEACHER_NAME": "teacher",
-    "TEACHER_PASSWORD": "teacher's password",
-}
-with open("server.log", "w") as log:
-    server = subprocess.Popen([os.environ["PROGRAM"]], env=os.environ | settings, stderr=log)
-try:
-    wait_until_ready(server)
+with running_server():
     dates = fill_days()
     day_before, date = dates[-2:]
     fill_calls(date)
@@ -230,8 +185,5 @@ try:
     move_full_day(date)
     change_full_day(date)
     keep_yesterday()
-finally:
-    server.terminate()
-    server.wait()
 
 assert "\N{CLAPPER BOARD}" not in open("server.log", encoding="utf-8").read(), "a name is in the log"
