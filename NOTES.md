@@ -31,7 +31,7 @@
 - A head has one department, and a department may have several heads. Its crew list and its calls stay when a head is removed. A head who loses their password is removed and added again.
 - Another department's call or member gets the same 404 as an unknown one. A route for another kind of caller gets 403, whether or not its row exists.
 - A wrap can't be before its day's general call.
-- An offset that would put a call before 00:00 or after 99:59 gets 400. A general call that would do that to even one crew call gets 409. The office isn't told whose it is, and a wrap sent in the same request isn't saved.
+- An offset that would put a call before 00:00 or after 99:59 gets 400. A general call that would do that to even one crew call gets 409, and no other change does. The office isn't told whose it is, and a wrap sent in the same request isn't saved.
 - Members' names may repeat. A turnaround is from 1 to 10,080 minutes, and has no default.
 - A new call has either a `name` or a `crew_id`, and a null counts as left out. One that's wrong in several ways gets the first of 400 for its body, 404 for the day or the member, `full`, 400 for its time and `already_called`.
 - A member's call always has their current name, but keeps the role that it was made with. Patching its `name`, even to the same one, or any call's `crew_id` gets 400.

@@ -134,6 +134,34 @@ test "the database refuses an offset that leaves 00:00 to 99:59" {
   })
 }
 
+test "the database refuses a call on a date that has no day" {
+  with_server(() => {
+    _ = post_call(one_day().1, "Ada", 0)
+    with db.Pool = db.new_pool(), db.Db = test_db.of_scene() {
+      expect db.transaction(
+        tx => tx.execute("update crew_call set date = '2027-03-02'")
+      ) fails error.Error { status: 409, .. }
+    }
+  })
+}
+
+test "once a database is upgraded, a general call is refused only if a call wouldn't fit" {
+  rows: [Sql] = [
+    "insert into shoot_day values ('2027-03-02', '07:00', '19:00', 0)",
+    "insert into department (id, name) values (7, 'Grip')",
+    """
+      insert into crew_call (department_id, date, name, role, location, offset_minutes)
+      values (7, '2027-03-02', 'Ada', 'Rigger', 'Quarry', -400)
+      """,
+  ]
+  with_upgraded_server(19, rows, () => {
+    office = signed_in("office")
+    expect put_day(office, "2027-03-02", "06:00").text_at("error")
+      == "That would put a crew call before 00:00 or after 99:59."
+    expect put_day(office, "2027-03-02", "06:40").status() == 200
+  })
+}
+
 fn set_every_offset(offset: Int) {
   db.transaction(tx => tx.execute("update crew_call set offset_minutes = {offset}"))
 }

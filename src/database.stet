@@ -149,5 +149,18 @@ pub Migrations is db.Schema {
       "check_minor_call_day",
       "alter table minor_call validate constraint minor_call_date_fkey",
     ),
+    // That a call has a day is left to its key. A move or a removal of the day can still see a call
+    // that a head has just removed, which then has none.
+    db_rules.always(
+      "crew_call_time_fits",
+      "crew_call",
+      """
+        coalesce(offset_minutes + (
+          select left(general_call, 2)::int * 60 + right(general_call, 2)::int
+          from shoot_day where shoot_day.date = crew_call.date) between 0 and 5999, true)
+        """,
+      message: "That would put a crew call before 00:00 or after 99:59.",
+    ),
+    db_rules.drop("crew_call_can_be_written"),
   ]
 }
