@@ -1,5 +1,7 @@
 import json
-import server/scenarios { Reply, TestClient, anonymous, as_user, day, kill, move_clock, start }
+import server/scenarios {
+  Reply, TestClient, anonymous, as_user, day, kill, move_clock, program_is_running, start,
+}
 import ./days { put_day }
 import ./departments { new_head }
 import ./main { with_server }
@@ -30,6 +32,49 @@ test "a new name in the settings takes the post, and the last holder's account e
     expect before.get("/days").status() == 401
     expect try_password("office", "office's password").status() == 401
     expect put_day(signed_in("relief"), "2027-03-01").status() == 200
+  })
+}
+
+fn settings_for(office: Str, teacher: Str) -> List<Text> {
+  [
+    "OFFICE_NAME={office}",
+    "OFFICE_PASSWORD={office}'s password",
+    "TEACHER_NAME={teacher}",
+    "TEACHER_PASSWORD={teacher}'s password",
+  ]
+}
+
+test "a start that's refused leaves both accounts, and its names can be used once it's mended" {
+  with_server(() => {
+    start(settings_for("office", "tutor"))
+    (office, teacher) = (signed_in("office"), signed_in("tutor"))
+    _ = new_head(office, "gus")
+
+    start(
+      settings_for("relief", "coach") + [
+        each(
+          "TEACHER_PASSWORD=x",
+          "TEACHER_NAME=gus",
+          "TEACHER_NAME=teacher",
+          "TEACHER_NAME=relief",
+          "OFFICE_PASSWORD=x",
+          "HOST=0.0.0.0",  // That needs HOSTS too.
+        ),
+      ]
+    )
+    expect not program_is_running()
+
+    start(settings_for("office", "tutor") + ["HOST=127.0.0.1"])
+    expect program_is_running()
+    expect office.get("/heads").status() == 200 and teacher.get("/minors").status() == 200
+    for name in ["relief", "coach"] {
+      expect try_password(name, "{name}'s password").status() == 401
+    }
+
+    start(settings_for("relief", "coach"))
+    expect office.get("/days").status() == 401 and teacher.get("/days").status() == 401
+    expect signed_in("relief").get("/heads").status() == 200
+    expect signed_in("coach").get("/minors").status() == 200
   })
 }
 
