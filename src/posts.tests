@@ -1,5 +1,6 @@
 // Restarts the server with generated settings for the office and the teacher. Whenever it serves,
-// each post has to belong to whoever its setting names, and to nobody else.
+// each post has to belong to whoever its setting names, and to nobody else. A start that's refused
+// has to replace neither.
 import server/scenarios { TestClient, checkpoint, program_is_running, start }
 import ./departments { new_head }
 import ./main { with_server }
@@ -26,23 +27,44 @@ table Name | text: Str         | account: Str {
 
 type Password = good | short | unset
 
-data Restart { post: Post, name: Name, password: Password }
-type Restarts = List<Restart> where it.size <= 5
-
-fn Restart.settings(self) -> List<Text> {
-  password: Text = match @password {
-    :good => "{@name.text}'s password"
-    :short => "short"
-    :unset => ""
-  }
-
-  ["{@post.variable}_NAME={@name.text}", "{@post.variable}_PASSWORD={password}"]
+// The server refuses to listen to other machines unless HOSTS is set.
+table Host | text: Str {
+  local    | "127.0.0.1"
+  open     | "0.0.0.0"
 }
 
-test "a server only runs with the office and the teacher that its settings name" (
-  restarts: Restarts,
-) {
-  set_time_limit(5m)
+data Setting { name: Name, password: Password }
+
+// With none, a post's settings name whoever holds it.
+data Restart { office: Setting?, teacher: Setting?, host: Host = :local }
+type Restarts = List<Restart> where it.size <= 5
+
+fn Restart.setting(self, post: Post) -> Setting? {
+  if post == :office { @office } else { @teacher }
+}
+
+fn Restart.settings(self, holders: Map<Post, Text>) -> List<Text> {
+  var all: List<Text> = ["HOST={@host.text}"]
+  for post in Post.all {
+    setting = @setting(post) else {
+      all.push("{post.variable}_NAME={holders[post]}")
+      continue
+    }
+
+    password: Text = match setting.password {
+      :good => "{setting.name.text}'s password"
+      :short => "short"
+      :unset => ""
+    }
+
+    all.push("{post.variable}_NAME={setting.name.text}")
+    all.push("{post.variable}_PASSWORD={password}")
+  }
+
+  all
+}
+
+fn check_each(restarts: [Restart]) {
   with_server(() => {
     // Everyone who has ever had an account stays signed in, if they can.
     var sessions = Map<Text, TestClient>(), holders = Map<Post, Text>()
@@ -53,19 +75,29 @@ test "a server only runs with the office and the teacher that its settings name"
 
     sessions["gus"] = new_head(sessions["office"], "gus")
     for restart in restarts {
-      (post, name) = (restart.post, restart.name)
-      is_kept = name == :unset or name.account == holders[post]
-      is_replaced = not is_kept and not sessions.has(name.account) and restart.password == :good
+      var new = Map<Post, Name>(), faults = List<Text>()
+      for post in Post.all {
+        Setting { name, password } = restart.setting(post) else continue
+        if name == :unset or name.account == holders[post] { continue }
+        is_used = sessions.has(name.account) or new.any((_, other) => other.account == name.account)
+        if is_used or password != :good { faults.push("{post.variable}_NAME") }
+        new[post] = name
+      }
+
+      if restart.host == :open { faults.push("HOSTS") }
 
       since = checkpoint()
-      start(restart.settings())
-      expect program_is_running() == (is_kept or is_replaced)
-      if is_replaced {
-        sessions[name.account] = signed_in(name.text)
-        holders[post] = name.account
-      } else if not is_kept {
-        expect since.was_logged("{post.variable}_NAME") and since.exit_codes().last() == some(2)
-        start(["{post.variable}_NAME={holders[post]}"])
+      start(restart.settings(holders))
+      expect program_is_running() == faults.is_empty()
+      if faults.is_empty() {
+        for post, name in new {
+          sessions[name.account] = signed_in(name.text)
+          holders[post] = name.account
+        }
+      } else {
+        expect faults.any(fault => since.was_logged(fault)) and since.exit_codes().last() == some(2)
+        start(Restart { office: none, teacher: none }.settings(holders))
+        expect program_is_running()
       }
 
       for asked in Post.all {
@@ -75,4 +107,21 @@ test "a server only runs with the office and the teacher that its settings name"
       }
     }
   })
+}
+
+test "a server only runs with the office and the teacher that its settings name" (
+  restarts: Restarts,
+) {
+  set_time_limit(5m)
+  check_each(restarts)
+}
+
+// Generated settings are seldom good for one post while they're bad for the other.
+test "a good new name for one post goes by the other's settings, and is still free after a refusal" {
+  set_time_limit(5m)
+  (good, spare) =
+    (Setting { name: :tutor, password: :good }, Setting { name: :address, password: :good })
+  other = Setting { name: each(Name.all), password: each(Password.good, :short) }
+  first = each(Restart { office: good, teacher: other }, Restart { office: other, teacher: good })
+  check_each([first, Restart { office: good, teacher: spare }, first])
 }
