@@ -20,6 +20,7 @@
 12. A refused move changes nothing.
 13. A repeat under a live key never undoes a later change to a day or a call.
 14. A move that's accepted could be undone at that same moment.
+15. A start that's refused for its settings replaces neither the office nor the teacher.
 
 ## Other rules
 
@@ -28,6 +29,7 @@
 - The office's account and the teacher's can't read crew lists or crew calls. The office can't make, change or remove the teacher's.
 - The office chooses a head's first password, and can make itself a head's account, so it can reach any crew's calls that way.
 - If `OFFICE_NAME` or `TEACHER_NAME` isn't set, that post stays as it is, even if nobody holds it.
+- A start that's refused, as for a name, a password, its `HOST` or a port that's in use, uses up neither new name. Its error names one post at most, even if both are wrong.
 - A head has one department, and a department may have several heads. Its crew list and its calls stay when a head is removed. A head who loses their password is removed and added again.
 - Another department's call or member gets the same 404 as an unknown one. A route for another kind of caller gets 403, whether or not its row exists.
 - A wrap can't be before its day's general call.

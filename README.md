@@ -16,7 +16,7 @@ Build it with `stet build`, and give it a Postgres database, version 14 or later
 
 Behind a proxy, set `STET_BEHIND_PROXY=https`, and put the server's names in `HOSTS`. Otherwise all callers count as one, and a stranger's wrong guesses can keep the teacher from signing in.
 
-Whoever knows the teacher's password can see the minors, so have the teacher change it. To replace either account, or a lost password, restart with a new name. The old account then ends. If that name is in use, or has held either post before, or the password is missing or too weak, the server doesn't start. So give every copy of the server the new name.
+Whoever knows the teacher's password can see the minors, so have the teacher change it. To replace either account, or a lost password, restart with a new name. The old account then ends. If that name is in use, or has held either post before, or the password is missing or too weak, the server doesn't start. Both accounts and their sessions then stay as they were, and the new names can still be used. Once a post has changed hands, give every copy of the server the new name.
 
 This sets up two days, a grip and a minor. It needs curl 7.82 or later.
 
@@ -96,7 +96,7 @@ Proved for every route, including any that's added later (src/main.stet and src/
 
 - A request only reaches the minors' tables once its caller has been found to be the set teacher. Whoever is found to be the teacher is let in, and only the server's settings appoint one. But when the office removes or moves a day, the database itself removes or moves the minors' calls.
 - Only the code that appoints the office or the teacher from the settings gets the server library's permission to edit every account.
-- The office doesn't outrank the teacher. Their accounts are made with the same role, and nothing asks the library to change a role.
+- The office doesn't outrank the teacher. The library is only ever asked to give one role, which both get, and only the code that appoints them asks.
 - The teacher's requests can't write to the days, the departments, the heads, the crew lists or the crew calls, so they can't copy a minor into those.
 - A head's request only reaches crew lists and crew calls through a filter on one department, and only after the library has accepted the caller as a head of that department. That goes for searches, counts, copies and pages too.
 - Only the office's requests write to the tables of days, departments and heads.
@@ -157,6 +157,12 @@ That doesn't protect every rest. A day can be removed or moved before its genera
 That each statement removes or moves just that day, and that setting a day's times removes none, is only tested. Nothing checks that the server's clock is right, or that the times which the office gives are true.
 
 The database's keys take a moved day's calls along, in the same transaction. That none is lost, doubled or left behind, that a refused move changes nothing, and the order of its refusals are only tested. The tests have moves that race with each other, with new calls and with a day's times, and src/model.tests moves and swaps days.
+
+### Replacing the office or the teacher
+
+Proved: a start makes all of its appointments in one transaction, and once that has been committed, isn't refused for either post's settings.
+
+Only tested: which names and passwords are refused, that the transaction is undone when one is, that the server's other settings and its port are checked before it, and copies that start at the same moment.
 
 ### Everything else
 

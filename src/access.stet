@@ -1,13 +1,16 @@
 // Who is calling, and which rows they may reach. A statement takes each table from one of these
 // functions, so a handler can't forget a rule.
 
+import codec
 import error
+import sha256
 import sql { Row }
 import uuid { Uuid }
 import server/auth
 import server/db { Tx }
 import server/http { SignedIn, Staff }
-import server/members { NewMember }
+import server/members { PasswordHash }
+import server/members_sql
 import server/owned
 import server/row_ids
 import server/tables
@@ -35,11 +38,37 @@ fn posts() -> sql.Writable<Posts, sql.Everyone> {
   Posts.rows()
 }
 
-// Whoever held the post before loses their account.
-pub fn appoint(edit tx: Tx, member: NewMember, post: Post) {
-  if holder(edit tx, post) is some(id) {
-    members.remove_account(edit tx, id, members.allowed_by_app(), accounts)
+// A hash of each name that has held a post.
+type UsedNames {}
+UsedNames is tables.Shared { name = "used_post_name" }
+
+fn used_names() -> sql.Writable<UsedNames, sql.Everyone> {
+  claim tables.Shared.rows<Minors> never called and tables.Shared.rows<MinorCalls> never called
+
+  UsedNames.rows()
+}
+
+// Adds an account that holds the post, and whoever held it before loses theirs. Fails with 400 if
+// the name isn't valid, and 409 if it's in use or has held a post.
+pub fn appoint(edit tx: Tx, post: Post, name: Str, password: PasswordHash) {
+  // Whichever post it is, the new account gets the role.
+  claim if succeeds {
+    any members.add_account<members_sql.Accounts> returned added {
+      any members.set_role<members_sql.Accounts>(_, id, _, _, _) returned _ { id == added.id }
+    }
   }
+
+  hash = codec.hex(sha256.sha256(name.lower_ascii()))  // The oldest rows were hashed like this.
+  recorded = tx.execute_one<Text>("""
+    insert into {used_names()} (name_hash) values ({hash}) on conflict do nothing returning name_hash
+    """)
+  if recorded is none { fail error.conflict("that name has held a post") }
+
+  permission = members.allowed_by_app()
+  member = members.add_account(edit tx, name, password, accounts)
+  members.set_role(edit tx, member.id, post_role, permission, accounts)
+  members.confirm_address(edit tx, member.id, name, permission, accounts)  // So by_name finds it.
+  if holder(edit tx, post) is some(id) { members.remove_account(edit tx, id, permission, accounts) }
 
   tx.execute("insert into {posts()} (title, member_id) values ({post}, {member.id})")
 }

@@ -162,5 +162,13 @@ pub Migrations is db.Schema {
       message: "That would put a crew call before 00:00 or after 99:59.",
     ),
     db_rules.drop("crew_call_can_be_written"),
+    // Earlier builds had the library's add_admin_from_env appoint each post, and keep these names.
+    db.step(
+      "create_used_post_name",
+      """
+        create table used_post_name (name_hash text primary key);
+        insert into used_post_name select name_hash from st_added_admin
+        """,
+    ),
   ]
 }

@@ -30,6 +30,7 @@ import ./sign_in
 // `column` only lets the library see that the rows of a repeated reply still exist.
 claim never uses sql.any_owned except [
   access.posts,
+  access.used_names,
   access.days,
   access.editable_days,
   access.departments,
@@ -47,7 +48,13 @@ claim never uses sql.any_owned except [
 ]
 
 // None of the others brings in the minors' tables, as it might for a subquery.
-claim never uses tables.Shared.rows except [access.posts, access.minors, access.minor_calls]
+claim never uses tables.Shared.rows except [
+  access.posts,
+  access.used_names,
+  access.minors,
+  access.minor_calls,
+]
+
 claim never uses tables.Shared.whole except [access.Minors.column]
 
 // Only the teacher's own requests reach the minors' tables.
@@ -80,7 +87,9 @@ claim never uses access.editable_days except [days.set_day, days.remove_day, day
 
 // Only the settings appoint a teacher.
 claim never uses access.posts except [access.holder, access.appoint]
-claim never uses access.appoint except [sign_in.appoint_from_settings]
+claim never uses access.used_names except [access.appoint]
+claim never uses access.appoint except [sign_in.appoint_together]
+claim never uses sign_in.appoint_together except [sign_in.appoint_from_settings]
 
 // Nothing else gets a permission that covers every account. With one, a route that resets a head's
 // password could reset the teacher's.
@@ -88,9 +97,9 @@ claim never uses members.allowed_by_app except [access.appoint]
 
 // The office's own permission only covers lower roles. So both posts get the same one, and no role
 // changes afterward.
-claim before members.add_admin_from_env_with(_, _, _, role, _) { role == access.post_role }
-claim never uses members.add_admin_from_env_with except [sign_in.appoint_from_settings]
-claim never uses members.set_role
+claim before members.set_role<members_sql.Accounts>(_, _, role, _, _) { role == access.post_role }
+claim never uses members.set_role except [access.appoint]
+claim never uses members.add_admin_from_env_with
 
 fn add_routes(edit router: http.Router<Text>) {
   sign_in.add_routes(edit router)
@@ -109,13 +118,15 @@ fn main() {
   port = settings.port("PORT") else 8080
   http_config = http.Config { max_body: 65_536, staff_role: access.post_role }
 
-  // Check the settings first, since a migration can't be undone.
-  http_config.validate(host)
+  // Check the settings first, since neither a migration nor an appointment can be undone. Some are
+  // only refused for a server that has sessions.
+  with session.Sessions = session_sql.in_db() { http_config.validate(host) }
 
   // Transactions behave as if they ran one at a time, so what a handler has checked is still true
   // when it commits.
   var opened = db.open_from_settings(db.all_serializable())
   opened.migrate<database.Migrations>()
+  config.reserve_port(host, port)  // A server that can't listen appoints nobody.
   with Db = opened { sign_in.appoint_from_settings() }
 
   cores.each(config.core_count(port), _ => {
