@@ -1,0 +1,118 @@
+// Builds calls and searches from letters, each typed in any of its ways. A search has to find just
+// the calls that have its letters in a row, so the expected answer needs no Unicode tables.
+import json { Json }
+import server/scenarios { TestClient }
+import ./crew_calls { post_call }
+import ./days { put_day }
+import ./departments { new_head }
+import ./main { with_server }
+import ./sign_in { signed_in }
+
+with scenarios
+
+// A letter's spellings have commas between them. No two rows are the same letter.
+table Letter | spellings: Str {
+  e          | "e,E"
+  e_acute    | "\u{e9},\u{c9},e\u{301},E\u{301}"
+  e_dot      | "\u{1eb9},\u{1eb8},e\u{323}"
+  // No one character has both of these accents.
+  e_both     | "\u{1eb9}\u{301},\u{c9}\u{323},e\u{301}\u{323},E\u{323}\u{301}"
+  i          | "i,I"
+  dotted_i   | "\u{130},I\u{307},i\u{307}"
+  dotless_i  | "\u{131}"
+  j_caron    | "\u{1f0},J\u{30c}"
+  a_ring     | "\u{e5},\u{212b},A\u{30a}"
+  s          | "s,S,\u{17f}"
+  sharp_s    | "\u{df},\u{1e9e}"
+  sigma      | "σ,ς,Σ"
+  short_i    | "\u{439},\u{419},\u{418}\u{306}"
+  long_i     | "\u{438},\u{418}"
+  adlam      | "\u{1e922},\u{1e900}"
+  hangul     | "\u{d55c},\u{1112}\u{1161}\u{11ab}"
+  percent    | "%"
+  underscore | "_"
+}
+
+type Way = Int where 0 <= it < 12
+data Typed { letter: Letter, way: Way }
+type Word = List<Typed> where 1 <= it.size <= 3
+data Call { name: Word, role: Word, location: Word }
+type Calls = List<Call> where it.size <= 6
+
+fn spelled(word: [Typed]) -> Text {
+  word
+    .map(typed => {
+      spellings = typed.letter.spellings.split(',').list()
+      copy spellings[typed.way % spellings.size]
+    })
+    .join("")
+}
+
+fn has_in_a_row(word: [Typed], part: [Typed]) -> Bool {
+  for at in 0..=word.size - part.size {
+    if word[at..at + part.size].map(it => it.letter) == part.map(it => it.letter) { return true }
+  }
+
+  false
+}
+
+data Shown is Json { name: Text, role: Text, location: Text }
+
+fn expect_found(head: TestClient, calls: [Call], part: [Typed]) {
+  matches = calls.filter(call => {
+    has_in_a_row(call.name, part)
+      or has_in_a_row(call.role, part)
+      or has_in_a_row(call.location, part)
+  })
+
+  reply = head.get("/days/2027-03-01/calls?limit=200&search={spelled(part).percent_encode()}")
+  expect reply.int_at("total") == matches.size
+  expect json.decode<List<Shown>>(reply.json_at("items")) == matches.map(call => Shown {
+    name: spelled(call.name),
+    role: spelled(call.role),
+    location: spelled(call.location),
+  })
+}
+
+// Returns a head who has made these calls, a minute apart.
+fn head_with(calls: [Call]) -> TestClient {
+  office = signed_in("office")
+  _ = put_day(office, "2027-03-01")
+  gus = new_head(office, "gus")
+  for at, call in calls {
+    _ = post_call(gus, spelled(call.name), at, spelled(call.role), spelled(call.location))
+  }
+
+  gus
+}
+
+test "a search finds the calls that have its letters in one text" (
+  calls: Calls,
+  part: Word,
+  way: Way,
+) {
+  set_time_limit(5m)
+  with_server(() => {
+    gus = head_with(calls)
+    expect_found(gus, calls, part)
+
+    // A drawn search seldom has a match, so each text is typed again too.
+    for word in calls.flat_map(call => [copy call.name, copy call.role, copy call.location]) {
+      expect_found(gus, calls, word.map(typed => Typed { letter: typed.letter, way }))
+    }
+  })
+}
+
+test "each spelling of a letter finds all the others, and no other letter" {
+  set_time_limit(5m)
+  with_server(() => {
+    letters = Letter.all.flat_map(letter => {
+      List.filled_by(letter.spellings.count(",") + 1, way => Typed { letter, way })
+    })
+
+    filler: Word = [Typed { letter: :underscore, way: 0 }]
+    calls = letters.map(typed => Call { name: [typed], role: copy filler, location: copy filler })
+    gus = head_with(calls)
+    for typed in letters { expect_found(gus, calls, [typed]) }
+  })
+}
