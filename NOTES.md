@@ -57,6 +57,7 @@
 - A retry isn't a read. A repeat under an `Idempotency-Key` gets the first reply, so a call's date, time, name and `short_by_minutes` are as they were then, and so are a day's times. Every `GET` is current.
 - A key lasts a day, and then counts as new. A refused request doesn't use it up. If the first reply was a call, a member or a minor that has since been removed, a repeat gets 409 `already_done`.
 - The teacher's `PUT` of a call is the exception. With a key, it shows that minor's call on that date as it now stands, even the first time. If there's none, as when the day has been moved, it gets 409 `already_done`.
-- `role` and `location` match exactly. `search` matches any part of a name, a role or a location, and ignores the case of ASCII letters. Calls at the same time are in the order of their names, which may go by bytes, with Z before a.
+- `role` and `location` match exactly. `search` matches any part of a name, a role or a location. It ignores case in every alphabet, by Unicode's simple case folding, so ß isn't ss, and Turkish İ and ı aren't i. An accented letter matches however it was typed, but only with the same accents, even as a search's last letter. Texts come back as they were typed.
+- Calls at the same time are in the order of their names, which may go by bytes, with Z before a.
 - A session ends 30 days after its sign-in, however much it's used. An account has up to 20, and one more ends the one that was used longest ago.
 - A shoot may have 10,000 days and 2,000 minors, and a department 2,000 members, and 10,000 calls on a day. Past that, the reply is 409 `full`. A crew member's, minor's or department's name, a role or a location has up to 200 characters, and a rest is from a minute to a week. A text with a NUL gets 400, and so does a date in year 0000.

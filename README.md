@@ -68,6 +68,8 @@ Other lists come in pages of up to 200. Pass `limit`, and a page's `next` as `af
 
 To retry a change to a day, a call, a member, a minor or a department safely, send an `Idempotency-Key` header. A key lasts a day. A repeat saves nothing, and gets the first reply, even if the day's times or the call's date, time, name or `short_by_minutes` have changed since. But a repeat of the teacher's `PUT` shows the call as it now stands. If the first reply was a call, a member or a minor that has since been removed, a repeat gets 409 `already_done`.
 
+`search` finds any part of a name, a role or a location. It ignores case in every alphabet, and how an accented letter was typed, but accents count: `émile` finds Émile, and not Emile.
+
 A member has at most one call on a day, and a second gets 409 `already_called`. A copy leaves those who are already called alone, and skips calls by name.
 
 A member's call shows their `crew_id`, and `short_by_minutes`, the minutes from the call to the end of their turnaround, or 0 if that has ended. Both are null for a call by name. The turnaround starts at the latest wrap of the earlier days on which they're called, or at one of those calls if that's later. `short=true` keeps the calls that are short by a minute or more, and `short=false` all the others. A short call is never refused or moved, and nobody is notified, so a head should look again after each wrap.

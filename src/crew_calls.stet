@@ -17,13 +17,18 @@ import ./crew
 import ./day { Day }
 import ./days
 import ./label { Label }
+import ./phrase { Phrase }
 import ./turnaround { Worked }
 
 // For one department on one day.
 const max_calls = 10_000
 
 pub fn add_routes(edit router: http.Router<Text>) {
-  router.query("GET /days/:date/calls", list_calls)
+  // That's the usual limit, but naming it lets more than two long searches run on a core at once.
+  router.with(http.Options { time_limit: 30s }, group => {
+    group.query("GET /days/:date/calls", list_calls)
+  })
+
   router.change("POST /days/:date/calls", add_call)
   router.change("POST /days/:date/calls/copy", copy_calls)
   router.query("GET /calls/:id", show_call)
@@ -303,10 +308,42 @@ fn list_calls(
     calls = calls.where("(id in (select unnest({ids}::uuid[]))) = {keeps_short}")
   }
 
+  if search.search is some(part) {
+    ids = calls_with(edit tx, head, date, part)
+
+    // With `is true`, Postgres hashes the ids, and doesn't look each one up.
+    calls = calls.where("(id in (select unnest({ids}::uuid[]))) is true")
+  }
+
   query = db_query.build("calls", search.filter(date), search.order(), _ => calls_table(calls))
   total = row.required(tx.one<Int>(query.select_count()))
   page = query.page_in<Call>(edit tx, paging.page())
   CallList { day, total, items: views(edit tx, head, day, page.items), next: page.next }
+}
+
+data Texts is Row { id: Id<CrewCalls>, name: Text, role: Text, location: Text, offset_minutes: Int }
+
+// Returns the ids of the department's calls on `date` that have `part` in one of their texts.
+// Fails with 400 if it has a NUL, as a text that's sent to the database does.
+fn calls_with(edit tx: Tx, head: Head, date: Date, part: Str) -> List<Id<CrewCalls>> {
+  if part.has('\0') {
+    fail error.with_field(error.bad_request("can't have a NUL"), "search")
+  }
+
+  phrase = Phrase(part)
+  calls = access.crew_calls(head).read_only().where("date = {date}")
+  var ids = List<Id<CrewCalls>>(), wanted = db.PageRequest { limit: 500 }
+
+  // A full day of long texts can take most of a second. Other requests run between its pages.
+  loop {
+    page = tx.page<Texts>(calls, "offset_minutes, name, id", wanted)
+    ids.append(page.items.filter(call => call.has(phrase)).map(call => call.id))
+    wanted.after = page.next else return ids
+  }
+}
+
+fn Texts.has(self, phrase: Phrase) -> Bool {
+  phrase.is_in(@name) or phrase.is_in(@role) or phrase.is_in(@location)
 }
 
 data MembersCall is Row { id: Id<CrewCalls>, crew_id: Id<CrewMembers>, offset_minutes: Offset }
@@ -364,11 +401,6 @@ fn Search.filter(self, date: Date) -> Filter {
   if @role is some(role) { tests.push(filters.compare("role", :equal, :text(role))) }
   if @location is some(place) {
     tests.push(filters.compare("location", :equal, :text(place)))
-  }
-
-  if @search is some(part) {
-    fields = ["name", "role", "location"]
-    tests.push(:any_of(fields.map(field => filters.compare(field, :contains, :text(part)))))
   }
 
   :all_of(tests)

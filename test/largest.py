@@ -63,6 +63,18 @@ def fill_calls(date):
     assert gus.send("GET", f"{path}?{search}")["total"] == 1
 
 
+def search_full_day(date):
+    """Searches a full day whose texts are the slowest to fold, since each letter has three marks."""
+    cam, path = Client("cam"), f"/days/{date}/calls"
+    heads = Client("office").send("GET", "/heads")["items"]
+    department = next(head["department_id"] for head in heads if head["name"] == "cam")
+    texts = ["\u1faf" * 195 + f"{n:05}" for n in range(CALLS)]
+    columns = "crew_call (department_id, date, name, role, location, offset_minutes)"
+    load(columns, [(department, date, texts[0], texts[0], text, n % 60) for n, text in enumerate(texts)])
+    for part, total in [("\u1fa7", CALLS), ("\u1fa7" * 195 + "09999", 1), ("\u03c9", 0)]:
+        assert cam.send("GET", f"{path}?search={urllib.parse.quote(part)}")["total"] == total
+
+
 def fill_crew(dates):
     """Calls a full crew on all the days that can count toward a turnaround, and one member on every day."""
     office = Client("office")
@@ -180,6 +192,7 @@ with running_server():
     dates = fill_days()
     day_before, date = dates[-2:]
     fill_calls(date)
+    search_full_day(dates[0])
     fill_crew(dates)
     fill_minors(day_before, date)
     move_full_day(date)
