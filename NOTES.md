@@ -60,4 +60,5 @@
 - `role` and `location` match exactly. `search` matches any part of a name, a role or a location. It ignores case in every alphabet, by Unicode's simple case folding, so ß isn't ss, and Turkish İ and ı aren't i. An accented letter matches however it was typed, but only with the same accents, even as a search's last letter. Texts come back as they were typed.
 - Calls at the same time are in the order of their names, which may go by bytes, with Z before a.
 - A session ends 30 days after its sign-in, however much it's used. An account has up to 20, and one more ends the one that was used longest ago.
-- A shoot may have 10,000 days and 2,000 minors, and a department 2,000 members, and 10,000 calls on a day. Past that, the reply is 409 `full`. A crew member's, minor's or department's name, a role or a location has up to 200 characters, and a rest is from a minute to a week. A text with a NUL gets 400, and so does a date in year 0000.
+- A shoot may have 10,000 days and 2,000 minors, and a department 2,000 members, and 10,000 calls on a day. Past that, the reply is 409 `full`. A crew member's, minor's or department's name, a role or a location has up to 200 characters, and a rest is from a minute to a week. A date in year 0000 gets 400.
+- A text with a NUL is never saved. It gets 400, but another of the request's refusals may come before that one, whatever order is given above.

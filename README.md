@@ -125,8 +125,9 @@ Proved, for all inputs:
 - `is_held` is true exactly when a call isn't at its planned time.
 - Calls with no time come first on that list, and then the earliest. Those at the same time stay in the order that they were loaded in.
 - The teacher's route only saves a call if its time is allowed. Once it has loaded the days and the minor, it doesn't refuse one that is.
+- The call that's looked up for a reply under a key is just as the teacher's list would show it, for the call and the days that were loaded.
 
-Finding the right day, all of the earlier days and the day's minors in the order of their names is only tested. So are the values that get saved, which refusal a call gets, and the JSON around the times. The tests have days off, several earlier days, changes of clocks and removed days, and src/model.tests compares the server with a plain model over generated steps. After each step it also measures the time between each minor's calls.
+Finding the right day, all of the earlier days and the day's minors in the order of their names is only tested. So are the values that get saved, which refusal a call gets, whether the teacher's reply is the saved call or the one that's looked up, and the JSON around the times. The tests have days off, several earlier days, changes of clocks and removed days, and src/model.tests compares the server with a plain model over generated steps. After each step it also measures the time between each minor's calls.
 
 Checked at run time:
 
@@ -158,14 +159,14 @@ That doesn't protect every rest. A day can be removed or moved before its genera
 
 That each statement removes or moves just that day, and that setting a day's times removes none, is only tested. Nothing checks that the server's clock is right, or that the times which the office gives are true.
 
-The database's keys take a moved day's calls along, in the same transaction. That none is lost, doubled or left behind, that a refused move changes nothing, and the order of its refusals are only tested. The tests have moves that race with each other, with new calls and with a day's times, and src/model.tests moves and swaps days.
+The database's keys take a moved day's calls along, in the same transaction. That none is lost, doubled or left behind, that a refused move changes nothing, and the order of its refusals are only tested. The tests have moves that race with each other and with a day's times. src/races.tests races each change to a day with each change to its calls, and src/model.tests moves days, moves them back and swaps them.
 
 ### Replacing the office or the teacher
 
-Proved: a start makes all of its appointments in one transaction, and once that has been committed, isn't refused for either post's settings.
+Proved: each try at appointing them begins one transaction at most, and a start isn't refused for either post's settings once a try has succeeded.
 
-Only tested: which names and passwords are refused, that the transaction is undone when one is, that the server's other settings and its port are checked before it, and copies that start at the same moment.
+Only tested: that a try covers both posts, which names and passwords are refused, that the transaction is undone when one is, that the server's other settings and its port are checked before it, and copies that start at the same moment.
 
 ### Everything else
 
-Only tested: a head's other filters and order, the crew list, what a copy copies, counts and refuses, heads who share a department, what goes when a day, a member, a minor or a head is removed, that calls from before there were crew lists still work, sign-in and the end of a session, that a running server's office and teacher are those that its settings name, retries, changes that are made at the same moment, and the built server at each of its quotas.
+Only tested: that no repeat saves anything, by every route but those for accounts (src/retries.tests), what a search finds, with each letter typed in several ways (src/searches.tests), a head's other filters and order, the crew list, what a copy copies, counts and refuses, heads who share a department, what goes when a day, a member, a minor or a head is removed, that calls from before there were crew lists still work, sign-in and the end of a session, that a running server's office and teacher are those that its settings name, what a retry gets, changes that are made at the same moment, and the built server at each of its quotas.
