@@ -1,9 +1,5 @@
 # Notes
 
-## Open questions about the spec
-
-- **Should `POST /heads` take an `Idempotency-Key`?** It ignores one, and rule 13 only names days and calls. A repeat gets 409 `taken`, but one that arrives after that head has been removed adds them again, with their first password.
-
 ## Rules that must always hold
 
 1. As a department head, I never see, count, copy or change another department's members or calls, or a minor's. That goes for every search and page of mine.

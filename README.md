@@ -88,6 +88,11 @@ Nor can the teacher set a call after that day's wrap, which gets 409 `after_wrap
 
 Nobody is notified when a minor's call moves or loses its time, so the teacher should look again after each wrap.
 
+## Limits
+
+- `POST /heads` ignores an `Idempotency-Key`. A repeat gets 409 `taken`, but one that arrives after that head has been removed adds them again, with their first password.
+- A name that has held a post counts as new if a letter outside ASCII is in another case. So after ÉMILE, Émile is refused, and émile isn't.
+
 ## What's proved, and what's tested
 
 A proof sees which tables a request reaches and what it does with the rows that it gets. It doesn't see what a statement does in Postgres, so each proof below stops there. "Loaded" means read from the database for that request. That the right rows are loaded is only tested.
