@@ -1,12 +1,10 @@
 import sql { Sql }
-import tasks
-import server/db
 import server/scenarios { Reply, TestClient }
 import server/test_db
 import ./crew { no_such_id, post_member }
 import ./days { put_day, set_clock }
 import ./departments { new_head, post_department, post_head }
-import ./main { with_server, with_upgraded_server }
+import ./main { at_once, run_sql, statuses, with_server, with_upgraded_server }
 import ./minor_calls { put_minor_call }
 import ./minors { post_minor }
 import ./sign_in { signed_in }
@@ -125,10 +123,14 @@ test "a call can't leave 00:00 to 99:59, by its offset or by the general call" {
 test "the database refuses an offset that leaves 00:00 to 99:59" {
   with_server(() => {
     _ = post_call(one_day().1, "Ada", 0)
-    with db.Pool = db.new_pool(), db.Db = test_db.of_scene() {
-      for offset in [-420, 5579] { expect set_every_offset(offset) succeeds }
-      for offset in [-421, 5580] {
-        expect set_every_offset(offset) fails error.Error { status: 409, .. }
+    for offset in [-420, 5579] {
+      expect run_sql("update crew_call set offset_minutes = {offset}") succeeds
+    }
+
+    for offset in [-421, 5580] {
+      expect run_sql("update crew_call set offset_minutes = {offset}") fails error.Error {
+        status: 409,
+        ..,
       }
     }
   })
@@ -137,11 +139,7 @@ test "the database refuses an offset that leaves 00:00 to 99:59" {
 test "the database refuses a call on a date that has no day" {
   with_server(() => {
     _ = post_call(one_day().1, "Ada", 0)
-    with db.Pool = db.new_pool(), db.Db = test_db.of_scene() {
-      expect db.transaction(
-        tx => tx.execute("update crew_call set date = '2027-03-02'")
-      ) fails error.Error { status: 409, .. }
-    }
+    expect run_sql("update crew_call set date = '2027-03-02'") fails error.Error { status: 409, .. }
   })
 }
 
@@ -154,16 +152,12 @@ test "once a database is upgraded, a general call is refused only if a call woul
       values (7, '2027-03-02', 'Ada', 'Rigger', 'Quarry', -400)
       """,
   ]
-  with_upgraded_server(19, rows, () => {
+  with_upgraded_server(:before_used_names, rows, () => {
     office = signed_in("office")
     expect put_day(office, "2027-03-02", "06:00").text_at("error")
       == "That would put a crew call before 00:00 or after 99:59."
     expect put_day(office, "2027-03-02", "06:40").status() == 200
   })
-}
-
-fn set_every_offset(offset: Int) {
-  db.transaction(tx => tx.execute("update crew_call set offset_minutes = {offset}"))
 }
 
 test "a call needs a day, and goes when its day does" {
@@ -183,17 +177,14 @@ test "when a head and the office each move a call at once, it still can't pass 0
   with_server(() => {
     (office, gus) = one_day()
     path = "/calls/{post_call(gus, "Ada", 0).text_at("id")}"
-    statuses = simulate(only: [], () => tasks.map_index(2, i => {
-      if i == 0 {
-        gus.patch(path, `{"offset_minutes":-300}`).status()
-      } else {
-        put_day(office, "2027-03-01", "04:00").status()
-      }
-    }))
+    replies = at_once(
+      () => gus.patch(path, `{"offset_minutes":-300}`),
+      () => put_day(office, "2027-03-01", "04:00"),
+    )
 
     call_time = gus.get(path).text_at("call_time")
-    expect (statuses == [200, 409] and call_time == "02:00")
-      or (statuses == [400, 200] and call_time == "04:00")
+    expect (statuses(replies) == [200, 409] and call_time == "02:00")
+      or (statuses(replies) == [400, 200] and call_time == "04:00")
   })
 }
 
@@ -299,7 +290,7 @@ test "a search finds a call that an earlier build saved, and follows its member'
       select 7, '2027-03-01', id, name, role, 'Château', 0 from crew_member
       """,
   ]
-  with_upgraded_server(19, rows, () => {
+  with_upgraded_server(:before_used_names, rows, () => {
     _ = post_head(signed_in("office"), "gus", 7)
     gus = signed_in("gus")
     for part in ["ZOË", "électricien", "CHÂT"] { expect found(gus, part) == ["Zoë"] }
@@ -348,13 +339,14 @@ test "when two heads change one call at once, neither change is lost" {
   with_server(() => {
     (office, gus) = one_day()
     _ = post_head(office, "gil", office.get("/heads").int_at("items.0.department_id"))
-    changes = [(copy gus, `{"offset_minutes":60}`), (signed_in("gil"), `{"name":"Ava"}`)]
+    gil = signed_in("gil")
     path = "/calls/{post_call(gus, "Ada", 0).text_at("id")}"
-    statuses = simulate(only: [], () => tasks.map(changes, ((head, body)) => {
-      head.patch(path, body).status()
-    }))
+    replies = at_once(
+      () => gus.patch(path, `{"offset_minutes":60}`),
+      () => gil.patch(path, `{"name":"Ava"}`),
+    )
 
-    expect statuses == [200, 200] and listed(gus, "") == ["08:00 Ava"]
+    expect statuses(replies) == [200, 200] and listed(gus, "") == ["08:00 Ava"]
   })
 }
 
@@ -456,13 +448,8 @@ test "the database refuses a member's second call on a day, and a call that isn'
       "name = 'Zed'",
       "department_id = (select max(id) from department)",
     ]
-    with db.Pool = db.new_pool(), db.Db = test_db.of_scene() {
-      for change in changes {
-        expect db.transaction(tx => tx.execute("update crew_call set {change}")) fails error.Error {
-          status: 409,
-          ..,
-        }
-      }
+    for change in changes {
+      expect run_sql("update crew_call set {change}") fails error.Error { status: 409, .. }
     }
   })
 }
@@ -550,9 +537,9 @@ test "a retry of a member's call gets the first reply, even once they're removed
 test "when two heads call one member at once, only one call is made" {
   with_server(() => {
     Shoot { office, gus, ada, .. } = three_days()
-    heads = [copy gus, second_head(office)]
-    replies = simulate(only: [], () => tasks.map(heads, head => call_member(head, ada, first)))
-    expect replies.map(reply => reply.status()).sorted() == [201, 409]
+    gil = second_head(office)
+    replies = at_once(() => call_member(gus, ada, first), () => call_member(gil, ada, first))
+    expect statuses(replies).sorted() == [201, 409]
     expect replies.any(reply => reply.contains("already_called"))
     expect listed(gus, "") == ["07:00 Ada"]
   })
@@ -562,22 +549,23 @@ test "a member who's renamed or removed just as they're called leaves a call tha
   with_server(() => {
     Shoot { office, gus, ada, .. } = three_days()
     (gil, is_removed) = (second_head(office), each(false, true))
-    statuses = simulate(only: [], () => tasks.map_index(2, i => {
-      if i == 0 {
-        call_member(gus, ada, first).status()
-      } else if is_removed {
-        gil.delete("/crew/{ada}").status()
-      } else {
-        gil.patch("/crew/{ada}", `{"name":"Zed"}`).status()
-      }
-    }))
+    replies = at_once(
+      () => call_member(gus, ada, first),
+      () => {
+        if is_removed {
+          gil.delete("/crew/{ada}")
+        } else {
+          gil.patch("/crew/{ada}", `{"name":"Zed"}`)
+        }
+      },
+    )
 
     if not is_removed {
-      expect statuses == [201, 200] and listed(gus, "") == ["07:00 Zed"]
-    } else if statuses == [201, 204] {
+      expect statuses(replies) == [201, 200] and listed(gus, "") == ["07:00 Zed"]
+    } else if statuses(replies) == [201, 204] {
       expect gus.get("/days/{first}/calls").json_at("items.0.crew_id") == "null"
     } else {
-      expect statuses == [404, 204] and listed(gus, "").is_empty()
+      expect statuses(replies) == [404, 204] and listed(gus, "").is_empty()
     }
   })
 }
@@ -591,7 +579,7 @@ test "a call that was stored before there were crew lists is a call by name" {
       values (7, '2027-03-01', 'Ada', 'Rigger', 'Quarry', -45)
       """,
   ]
-  with_upgraded_server(11, rows, () => {
+  with_upgraded_server(:before_crew_lists, rows, () => {
     _ = post_head(signed_in("office"), "gus", 7)
     gus = signed_in("gus")
     expect call_member(gus, post_member(gus, "Ada").text_at("id"), first).status() == 201
@@ -721,8 +709,8 @@ test "when two heads copy a day at once, each member is copied once" {
   with_server(() => {
     Shoot { office, gus, ada, bo } = three_days()
     for id in [ada, bo] { _ = call_member(gus, id, first) }
-    heads = [copy gus, second_head(office)]
-    replies = simulate(only: [], () => tasks.map(heads, head => copy_day(head, first, second)))
+    gil = second_head(office)
+    replies = at_once(() => copy_day(gus, first, second), () => copy_day(gil, first, second))
     expect replies.map(reply => counts(reply)).sorted() == [(0, 2), (2, 0)]
     expect sheet(gus, second) == ["07:00 Ada, Rigger, Quarry", "07:00 Bo, Dolly Grip, Quarry"]
   })
@@ -733,9 +721,7 @@ test "when a member is called just as their day is copied, one of the two makes 
     Shoot { office, gus, ada, .. } = three_days()
     _ = call_member(gus, ada, first)
     gil = second_head(office)
-    replies = simulate(only: [], () => tasks.map_index(2, i => {
-      if i == 0 { copy_day(gus, first, second) } else { call_member(gil, ada, second, 30) }
-    }))
+    replies = at_once(() => copy_day(gus, first, second), () => call_member(gil, ada, second, 30))
 
     if counts(replies[0]) == (1, 0) {
       expect replies[1].text_at("code") == "already_called"

@@ -1,13 +1,11 @@
 import sql { Sql }
-import tasks
 import time
-import server/db
 import server/scenarios { Reply, TestClient, anonymous, checkpoint, move_clock }
 import server/test_db
 import ./crew { post_member }
 import ./crew_calls { call_member, copy_day, post_call }
 import ./departments { new_head }
-import ./main { with_server, with_upgraded_server }
+import ./main { at_once, run_sql, statuses, with_server, with_upgraded_server }
 import ./minor_calls { put_minor_call }
 import ./minors { post_minor }
 import ./sign_in { signed_in }
@@ -105,16 +103,11 @@ test "a day that's moved into the past just as it's removed is kept with those t
   with_server(() => {
     office = signed_in("office")
     _ = put_day(office, "2027-03-01", "10:00")
-    statuses = simulate(only: [], () => tasks.map_index(2, i => {
-      if i == 0 {
-        office.delete("/days/2027-03-01").status()
-      } else {
-        put_day(office, "2027-03-01", "07:00").status()
-      }
-    }))
+    replies =
+      at_once(() => office.delete("/days/2027-03-01"), () => put_day(office, "2027-03-01", "07:00"))
 
     // If the removal came first, the other request added the day again.
-    expect statuses == [204, 200] or statuses == [409, 200]
+    expect statuses(replies) == [204, 200] or statuses(replies) == [409, 200]
     expect office.get("/days").text_at("items.0.general_call") == "07:00"
   })
 }
@@ -426,9 +419,10 @@ test "when two days are moved to one date at once, one stays where it is" {
     _ = call_member(shoot.gus, shoot.ada, "2027-03-01")
     _ = call_member(shoot.gus, shoot.ada, "2027-03-02", 30)
     days = [("2027-03-01", "07:00 Ada"), ("2027-03-02", "07:30 Ada")]
-    replies = simulate(only: [], () => {
-      tasks.map_index(2, i => post_move(shoot.office, days[i].0, "2027-03-08"))
-    })
+    replies = at_once(
+      () => post_move(shoot.office, days[0].0, "2027-03-08"),
+      () => post_move(shoot.office, days[1].0, "2027-03-08"),
+    )
 
     (moved, stayed) = if replies[0].status() == 200 { (0, 1) } else { (1, 0) }
     expect replies[moved].status() == 200
@@ -444,22 +438,22 @@ test "a call that's made just as its day is moved goes along, or is refused" {
     shoot = three_days()
     _ = call_member(shoot.gus, shoot.ada, "2027-03-01")
     way = each("member", "copy", "minor")
-    statuses = simulate(only: [], () => tasks.map_index(2, i => {
-      reply = match (i, way) {
-        (0, _) => post_move(shoot.office, "2027-03-02", "2027-03-08")
-        (_, "member") => call_member(shoot.gus, shoot.ada, "2027-03-02")
-        (_, "copy") => copy_day(shoot.gus, "2027-03-01", "2027-03-02")
-        else => put_minor_call(shoot.teacher, shoot.zoe, 0)
-      }
-
-      reply.status()
-    }))
+    replies = at_once(
+      () => post_move(shoot.office, "2027-03-02", "2027-03-08"),
+      () => {
+        match way {
+          "member" => call_member(shoot.gus, shoot.ada, "2027-03-02")
+          "copy" => copy_day(shoot.gus, "2027-03-01", "2027-03-02")
+          else => put_minor_call(shoot.teacher, shoot.zoe, 0)
+        }
+      },
+    )
 
     calls = shoot.calls("2027-03-08")
-    if statuses == [200, 404] {
+    if statuses(replies) == [200, 404] {
       expect calls == ["", "", ""]
     } else {
-      expect statuses == [200, if way == "member" { 201 } else { 200 }]
+      expect statuses(replies) == [200, if way == "member" { 201 } else { 200 }]
       expect calls == if way == "minor" { ["", "", "07:00 Zoe"] } else { ["07:00 Ada", "", ""] }
     }
 
@@ -476,20 +470,19 @@ test "a day is moved or removed, though a head removes one of its calls at that 
     cy = post_call(shoot.gus, "Cy", 0, date: "2027-03-02").text_at("id")
     (is_move, has_key) = (each(true, false), each(true, false))
     office = if has_key { shoot.office.with_header("idempotency-key", "k") } else { shoot.office }
-    statuses = simulate(only: [], () => tasks.map_index(2, i => {
-      reply = match (i, is_move) {
-        (0, true) => post_move(office, "2027-03-02", "2027-03-08")
-        (0, false) => office.delete("/days/2027-03-02")
-        else => shoot.gus.delete("/calls/{cy}")
-      }
-
-      reply.status()
-    }))
+    replies = at_once(
+      () => if is_move {
+        post_move(office, "2027-03-02", "2027-03-08")
+      } else {
+        office.delete("/days/2027-03-02")
+      },
+      () => shoot.gus.delete("/calls/{cy}"),
+    )
 
     if is_move {
-      expect statuses == [200, 204] and shoot.calls("2027-03-08") == ["07:00 Bo", "", ""]
+      expect statuses(replies) == [200, 204] and shoot.calls("2027-03-08") == ["07:00 Bo", "", ""]
     } else {
-      expect statuses == [204, 204] or statuses == [204, 404]
+      expect statuses(replies) == [204, 204] or statuses(replies) == [204, 404]
       expect shoot.dates() == ["2027-03-01", "2027-03-04"]
     }
   })
@@ -503,13 +496,10 @@ test "a day that's set on either date just as one is moved comes before the move
 
     // By this general call, 03-02 has begun.
     set_clock("2027-03-02T06:00:00Z")
-    replies = simulate(only: [], () => tasks.map_index(2, i => {
-      if i == 0 {
-        post_move(shoot.office, "2027-03-02", "2027-03-08")
-      } else {
-        put_day(shoot.office, date, "05:00")
-      }
-    }))
+    replies = at_once(
+      () => post_move(shoot.office, "2027-03-02", "2027-03-08"),
+      () => put_day(shoot.office, date, "05:00"),
+    )
 
     expect replies[1].status() == 200
     is_old_date = date == "2027-03-02"
@@ -534,11 +524,8 @@ test "calls that were stored before days could move follow their day's date" {
     "insert into minor (name, rest_minutes) values ('Zoe', 720)",
     "insert into minor_call select '2027-03-02', id, 'Lead', 'Quarry', 60 from minor",
   ]
-  with_upgraded_server(15, rows, () => {
-    with db.Pool = db.new_pool(), db.Db = test_db.of_scene() {
-      db.transaction(tx => tx.execute("update shoot_day set date = '2027-03-08'"))
-    }
-
+  with_upgraded_server(:before_moves, rows, () => {
+    run_sql("update shoot_day set date = '2027-03-08'")
     dates = test_db.rows("select date from crew_call union all select date from minor_call")
     expect dates.map(row => row[0] else "null") == ["2027-03-08", "2027-03-08"]
   })

@@ -1,6 +1,8 @@
 // Scenes run the real server beside an empty database, on a simulated network and clock.
 import sql { Sql }
+import tasks
 import server/db { Schema }
+import server/scenarios { Reply }
 import server/test_db
 
 const post_settings: [Str] = [
@@ -14,8 +16,30 @@ pub fn with_server(scene: fn()) {
   test_db.run(main, database.Migrations.steps, settings: post_settings, scene)
 }
 
-// The database starts with these rows, as an older build left it after that many migrations.
-pub fn with_upgraded_server(migrations: Size, rows: [Sql], scene: fn()) {
-  steps = database.Migrations.steps[..migrations]
+// The builds whose databases the tests upgrade, and how many of database.stet's steps each ran.
+pub table OldBuild  | steps: Size {
+  before_crew_lists | 11  // Its last was create_minor_call.
+  before_moves      | 15  // Its last was index_crew_call_by_member.
+  before_used_names | 19  // Its last was check_minor_call_day.
+}
+
+// The database starts as that build left it, with these rows.
+pub fn with_upgraded_server(from: OldBuild, rows: [Sql], scene: fn()) {
+  steps = database.Migrations.steps[..from.steps]
   test_db.run(main, steps, settings: post_settings, inserts: rows, scene)
 }
+
+// Writes straight to the scene's database, as no route would.
+pub fn run_sql(statement: sql.Statement) {
+  with db.Pool = db.new_pool(), db.Db = test_db.of_scene() {
+    db.transaction(tx => tx.execute(statement))
+  }
+}
+
+// Sends two requests at the same moment, and returns their replies in that order. The test is run
+// again for each way of interleaving them that the simulation tries.
+pub fn at_once(one: concurrent fn() -> Reply, other: concurrent fn() -> Reply) -> List<Reply> {
+  simulate(only: [], () => tasks.map_index(2, i => if i == 0 { one() } else { other() }))
+}
+
+pub fn statuses(replies: [Reply]) -> List<Int> { replies.map(reply => reply.status()) }

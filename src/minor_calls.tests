@@ -1,11 +1,8 @@
-import tasks
-import server/db
 import server/scenarios { Reply, TestClient, move_clock }
-import server/test_db
 import ./crew_calls { post_call }
 import ./days { post_move, put_day, set_clock }
 import ./departments { new_head }
-import ./main { with_server }
+import ./main { at_once, run_sql, statuses, with_server }
 import ./minors { post_minor }
 import ./sign_in { signed_in }
 
@@ -430,10 +427,7 @@ test "a call that's already stored after the wrap has no time" {
   with_server(() => {
     (office, teacher, zoe) = two_days()
     _ = put_minor_call(teacher, zoe, 0)
-    with db.Pool = db.new_pool(), db.Db = test_db.of_scene() {
-      db.transaction(tx => tx.execute("update minor_call set planned_offset_minutes = 960"))
-    }
-
+    run_sql("update minor_call set planned_offset_minutes = 960")
     expect listed(teacher) == ["no call Zoe, held"]
     _ = put_day(office, "2027-03-02", wrap: "23:00")
     expect listed(teacher) == ["23:00 Zoe"]
@@ -443,31 +437,25 @@ test "a call that's already stored after the wrap has no time" {
 test "a call that's set just as the wrap runs late is refused or held" {
   with_server(() => {
     (office, teacher, zoe) = two_days()
-    statuses = simulate(only: [], () => tasks.map_index(2, i => {
-      if i == 0 {
-        put_minor_call(teacher, zoe, 0).status()
-      } else {
-        put_day(office, "2027-03-01", wrap: "22:00").status()
-      }
-    }))
+    replies = at_once(
+      () => put_minor_call(teacher, zoe, 0),
+      () => put_day(office, "2027-03-01", wrap: "22:00"),
+    )
 
-    expect (statuses == [200, 200] and listed(teacher) == ["10:00 Zoe, held"])
-      or (statuses == [409, 200] and listed(teacher).is_empty())
+    expect (statuses(replies) == [200, 200] and listed(teacher) == ["10:00 Zoe, held"])
+      or (statuses(replies) == [409, 200] and listed(teacher).is_empty())
   })
 }
 
 test "a call that's set just as the day wraps early is refused or has no time" {
   with_server(() => {
     (office, teacher, zoe) = two_days()
-    statuses = simulate(only: [], () => tasks.map_index(2, i => {
-      if i == 0 {
-        put_minor_call(teacher, zoe, 600).status()
-      } else {
-        put_day(office, "2027-03-02", wrap: "16:59").status()
-      }
-    }))
+    replies = at_once(
+      () => put_minor_call(teacher, zoe, 600),
+      () => put_day(office, "2027-03-02", wrap: "16:59"),
+    )
 
-    expect (statuses == [200, 200] and listed(teacher) == ["no call Zoe, held"])
-      or (statuses == [409, 200] and listed(teacher).is_empty())
+    expect (statuses(replies) == [200, 200] and listed(teacher) == ["no call Zoe, held"])
+      or (statuses(replies) == [409, 200] and listed(teacher).is_empty())
   })
 }

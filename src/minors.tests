@@ -1,11 +1,10 @@
 import codec
-import server/db
 import server/scenarios { Reply, TestClient, anonymous, checkpoint, kill, start }
 import server/test_db
 import ./crew_calls { post_call }
 import ./days { put_day }
 import ./departments { new_head, post_department }
-import ./main { with_server }
+import ./main { run_sql, with_server }
 import ./sign_in { signed_in }
 
 with scenarios
@@ -73,12 +72,10 @@ test "the office's permission doesn't cover the teacher's account, whoever holds
 
     (office, teacher) = (signed_in(office_name), signed_in(teacher_name))
     _ = post_department(office, "Grip")
-    with db.Pool = db.new_pool(), db.Db = test_db.of_scene() {
-      db.transaction(tx => tx.execute("""
-        insert into head (member_id, department_id, name)
-        select member_id, department.id, title from post, department where title = 'teacher'
-        """))
-    }
+    run_sql("""
+      insert into head (member_id, department_id, name)
+      select member_id, department.id, title from post, department where title = 'teacher'
+      """)
 
     refused = office.delete("/heads/{office.get("/heads").text_at("items.0.id")}")
     expect refused.status() == 403 and refused.text_at("code") == "outranked"

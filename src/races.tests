@@ -1,12 +1,11 @@
 // Races each of the office's changes to a day with each change to that day's calls. Either order
 // allows the office's, so nothing may refuse it.
-import tasks
-import server/scenarios { Reply }
+import server/scenarios
 import ./crew { post_member }
 import ./crew_calls { call_member, copy_day, post_call }
 import ./days { post_move, put_day }
 import ./departments { new_head }
-import ./main { with_server }
+import ./main { at_once, with_server }
 import ./minor_calls { put_minor_call }
 import ./minors { post_minor }
 import ./sign_in { signed_in }
@@ -57,14 +56,15 @@ test "no change to a call makes the office's change to its day fail, or fails it
     // A key makes the office's transaction longer, which gives the other more chances to cut in.
     keyed = office.with_header("idempotency-key", "k")
     (day_change, call_change) = (each(DayChange.all), each(CallChange.all))
-    statuses = simulate(only: [], () => tasks.map_index(2, i => {
-      reply: Reply = if i == 0 {
+    replies = at_once(
+      () => {
         match day_change {
           :move => post_move(keyed, date, "2027-03-08")
           :remove => keyed.delete("/days/{date}")
           :set_times => put_day(keyed, date, "07:30")
         }
-      } else {
+      },
+      () => {
         match call_change {
           :add_call => post_call(gus, "Dee", 0, date: date)
           :copy_calls => copy_day(gus, "2027-03-01", date)
@@ -76,13 +76,11 @@ test "no change to a call makes the office's change to its day fail, or fails it
           :cancel_minor => teacher.delete("/days/{date}/minors/{zoe}")
           :remove_minor => teacher.delete("/minors/{zoe}")
         }
-      }
+      },
+    )
 
-      reply.status()
-    }))
-
-    expect statuses[0] == day_change.status
-    expect statuses[1] == call_change.status
-      or (statuses[1] == 404 and takes_away(day_change, call_change.needs))
+    expect replies[0].status() == day_change.status
+    expect replies[1].status() == call_change.status
+      or (replies[1].status() == 404 and takes_away(day_change, call_change.needs))
   })
 }

@@ -113,7 +113,7 @@ test "a name that held a post under an earlier build can't hold one again" {
   rows: [Sql] = [
     "insert into st_added_admin values ('afb4b674db82eb614f344e86306dbb80fb08d5fa1df423da1bac63ed42200bb6')",
   ]
-  with_upgraded_server(19, rows, () => {
+  with_upgraded_server(:before_used_names, rows, () => {
     since = checkpoint()
     start(settings_for("office", each("Émile", "ÉMILE")))
     expect not program_is_running() and since.exit_codes().last() == some(2)
