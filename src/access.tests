@@ -24,10 +24,10 @@ fn set_up_department(name: Str) -> Customer {
   // The day hasn't begun, so the searches can remove it too.
   _ = put_day(office, "2027-03-01", "12:00")
   _ = put_day(office, "2027-03-02")
-  _ = put_minor_call(teacher, post_minor(teacher, "{name}'s minor").text_at("id"), 0, "2027-03-01")
+  _ = put_minor_call(teacher, post_minor(teacher, "{name}'s minor").text_at("id"), "2027-03-01", 0)
 
   head = new_head(office, name)
-  for offset in [-30, 0] { _ = post_call(head, "{name}'s grip", offset) }
+  for offset in [-30, 0] { _ = post_call(head, "{name}'s grip", "2027-03-01", offset) }
   _ = post_member(head, "{name}'s driver")
   _ = call_member(head, post_member(head, "{name}'s rigger").text_at("id"), "2027-03-01")
   _ = copy_day(head, "2027-03-01", "2027-03-02")
@@ -66,11 +66,11 @@ test "nobody but the teacher can tell that a minor is called" {
     for date in ["2027-03-01", "2027-03-02"] { _ = put_day(office, date) }
     gus = new_head(office, "gus")
     _ = worlds.secretly(owner: teacher, outsiders: [gus, office, anonymous()], () => {
-      put_minor_call(teacher, post_minor(teacher, "Zoe").text_at("id"), 0)
+      put_minor_call(teacher, post_minor(teacher, "Zoe").text_at("id"), "2027-03-02", 0)
     })
 
     // The minor's role and location are no different, and the office's changes hold her call.
-    _ = post_call(gus, "Ada", 0, "Young lead", date: "2027-03-02")
+    _ = post_call(gus, "Ada", "2027-03-02", 0, "Young lead")
     _ = put_day(office, "2027-03-01", wrap: "26:00")
     _ = put_day(office, "2027-03-02", "05:00")
     worlds.also_get(["/days/2027-03-02/calls?search=zoe", "/days/2027-03-02/calls?limit=1"])
@@ -86,12 +86,12 @@ test "nobody meets a minor by a name, an idempotency key or a change to the gene
     gus = new_head(office, "gus")
     _ = worlds.secretly(owner: teacher, outsiders: [gus, office], () => {
       zoe = post_minor(teacher.with_header("idempotency-key", "k"), "Zoe")
-      expect put_minor_call(teacher, zoe.text_at("id"), -420, "2027-03-01").status() == 200
-      expect put_minor_call(teacher, zoe.text_at("id"), 5579).status() == 200
+      expect put_minor_call(teacher, zoe.text_at("id"), "2027-03-01", -420).status() == 200
+      expect put_minor_call(teacher, zoe.text_at("id"), "2027-03-02", 5579).status() == 200
       zoe
     })
 
-    _ = post_call(gus.with_header("idempotency-key", "k"), "Zoe", 0, "Young lead")
+    _ = post_call(gus.with_header("idempotency-key", "k"), "Zoe", "2027-03-01", 0, "Young lead")
     _ = post_department(office.with_header("idempotency-key", "k"), "Zoe")
     for other in [copy gus, copy office] {
       _ = post_minor(other.with_header("idempotency-key", "k"), "Zoe")
@@ -155,15 +155,15 @@ test "a minor's details go only to the database, even when a request fails" {
     for date in ["2027-03-01", "2027-03-02"] { _ = put_day(office, date) }
     since = checkpoint()
     zoe = post_minor(teacher, "Zoe Quill").text_at("id")
-    expect put_minor_call(teacher, zoe, 0).status() == 200
+    expect put_minor_call(teacher, zoe, "2027-03-02", 0).status() == 200
     expect teacher.get("/days/2027-03-02/minors").contains("Zoe Quill")
-    expect put_minor_call(teacher, zoe, -1).status() == 409
+    expect put_minor_call(teacher, zoe, "2027-03-02", -1).status() == 409
     expect post_minor(teacher, "Zoe Quill", 0).status() == 400
     expect post_minor(office, "Zoe Quill").status() == 403
 
     set_peer("sql", :down)
     expect post_minor(teacher, "Zoe Quill").status() == 503
-    expect put_minor_call(teacher, zoe, 0).status() == 503
+    expect put_minor_call(teacher, zoe, "2027-03-02", 0).status() == 503
     since.check_places_reached([("a name", "Zoe Quill"), ("a role", "Young lead")], """
       a name: peer sql
       a role: peer sql
@@ -177,7 +177,7 @@ test "a route that shows minors shows them all at once, with no cursor" {
     (office, teacher) = (signed_in("office"), signed_in("teacher"))
     _ = put_day(office, "2027-03-02")
     for name in ["Zoe Quill", "Kit Quill"] {
-      _ = put_minor_call(teacher, post_minor(teacher, name).text_at("id"), 0)
+      _ = put_minor_call(teacher, post_minor(teacher, name).text_at("id"), "2027-03-02", 0)
     }
 
     reads = served_routes().filter(((method, _)) => method == "GET")
@@ -197,9 +197,13 @@ test "a head can't tell that another department has a call" {
     office = signed_in("office")
     _ = put_day(office, "2027-03-01")
     (gus, cam) = (new_head(office, "gus"), new_head(office, "cam"))
-    _ = post_call(gus, "Ada", -30)
-    _ = worlds.secretly(owner: cam, outsiders: [gus, anonymous()], () => post_call(cam, "Bo", 0))
-    _ = post_call(gus, "Cy", 30)
+    _ = post_call(gus, "Ada", "2027-03-01", -30)
+    _ = worlds.secretly(
+      owner: cam,
+      outsiders: [gus, anonymous()],
+      () => post_call(cam, "Bo", "2027-03-01", 0),
+    )
+    _ = post_call(gus, "Cy", "2027-03-01", 30)
     worlds.also_get(["/days/2027-03-01/calls?search=bo", "/days/2027-03-01/calls?limit=1"])
   })
 }

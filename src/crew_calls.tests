@@ -7,6 +7,7 @@ import ./departments { new_head, post_department, post_head }
 import ./main { at_once, run_sql, statuses, with_server, with_upgraded_server }
 import ./minor_calls { put_minor_call }
 import ./minors { post_minor }
+import ./shoot { first, second, third }
 import ./sign_in { signed_in }
 
 with scenarios
@@ -14,10 +15,10 @@ with scenarios
 pub fn post_call(
   head: TestClient,
   name: Str,
+  date: Str,
   offset: Int,
   role: Str = "Grip",
   location: Str = "Stage 1",
-  date: Str = "2027-03-01",
 ) -> Reply {
   details = json.object().put("name", name).put("role", role).put("location", location)
   head.post("/days/{date}/calls", details.put("offset_minutes", offset).finish())
@@ -26,19 +27,19 @@ pub fn post_call(
 // Returns the office and a head, on a shoot whose general call on 2027-03-01 is 07:00.
 fn one_day() -> (TestClient, TestClient) {
   office = signed_in("office")
-  expect put_day(office, "2027-03-01").status() == 200
+  expect put_day(office, first).status() == 200
   (copy office, new_head(office, "gus"))
 }
 
 test "a call follows its offset and the general call, past midnight too" {
   with_server(() => {
     (office, gus) = one_day()
-    added = post_call(gus, "Ada", -45)
+    added = post_call(gus, "Ada", first, -45)
     expect added.status() == 201 and added.text_at("call_time") == "06:15"
 
     path = "/calls/{added.text_at("id")}"
     expect gus.patch(path, `{"offset_minutes":150}`).text_at("call_time") == "09:30"
-    expect put_day(office, "2027-03-01", "23:00", "33:00").status() == 200
+    expect put_day(office, first, "23:00", "33:00").status() == 200
     shown = gus.get(path)
     expect shown.text_at("call_time") == "25:30" and shown.text_at("name") == "Ada"
 
@@ -51,13 +52,13 @@ test "each route times a call by the general call of its own day" {
   with_server(() => {
     (office, gus) = one_day()
     _ = put_day(office, "2027-03-04", "22:00", "30:00")
-    _ = put_day(office, "2027-03-02", "12:30")
+    _ = put_day(office, second, "12:30")
     for (date, at_first, moved) in [
-      ("2027-03-01", "07:30", "10:00"),
-      ("2027-03-02", "13:00", "15:30"),
+      (first, "07:30", "10:00"),
+      (second, "13:00", "15:30"),
       ("2027-03-04", "22:30", "25:00"),
     ] {
-      added = post_call(gus, "Ada", 30, date: date)
+      added = post_call(gus, "Ada", date, 30)
       expect added.text_at("date") == date and added.text_at("call_time") == at_first
 
       path = "/calls/{added.text_at("id")}"
@@ -72,18 +73,18 @@ test "each route times a call by the general call of its own day" {
 test "only a call's own day limits its offset, and only its own calls limit a day" {
   with_server(() => {
     (office, gus) = one_day()
-    _ = put_day(office, "2027-03-02", "12:00")
-    expect post_call(gus, "Ada", -720, date: "2027-03-02").text_at("call_time") == "00:00"
-    expect post_call(gus, "Ada", -720).status() == 400
-    expect put_day(office, "2027-03-01", "00:00").status() == 200
-    expect put_day(office, "2027-03-02", "11:59").status() == 409
+    _ = put_day(office, second, "12:00")
+    expect post_call(gus, "Ada", second, -720).text_at("call_time") == "00:00"
+    expect post_call(gus, "Ada", first, -720).status() == 400
+    expect put_day(office, first, "00:00").status() == 200
+    expect put_day(office, second, "11:59").status() == 409
   })
 }
 
 test "nobody else can read, change or remove a department's call" {
   with_server(() => {
     (office, gus) = one_day()
-    path = "/calls/{post_call(gus, "Ada", 0).text_at("id")}"
+    path = "/calls/{post_call(gus, "Ada", first, 0).text_at("id")}"
     for (other, status) in [(new_head(office, "cam"), 404), (office, 403)] {
       expect other.get(path).status() == status
       expect other.patch(path, `{"offset_minutes":5}`).status() == status
@@ -94,7 +95,7 @@ test "nobody else can read, change or remove a department's call" {
     for asked in [
       copy path,
       "/calls/{no_such_id}",
-      "/days/2027-03-01/calls",
+      "/days/{first}/calls",
       "/days/2027-03-09/calls",
     ] {
       for other in [copy office, copy teacher] { expect other.get(asked).status() == 403 }
@@ -108,13 +109,13 @@ test "nobody else can read, change or remove a department's call" {
 test "a call can't leave 00:00 to 99:59, by its offset or by the general call" {
   with_server(() => {
     (office, gus) = one_day()
-    expect post_call(gus, "Ada", -421).text_at("field") == "offset_minutes"
-    expect post_call(gus, "Ada", 5580).text_at("field") == "offset_minutes"
-    expect post_call(gus, "Bo", 5579).text_at("call_time") == "99:59"
-    path = "/calls/{post_call(gus, "Ada", -420).text_at("id")}"
+    expect post_call(gus, "Ada", first, -421).text_at("field") == "offset_minutes"
+    expect post_call(gus, "Ada", first, 5580).text_at("field") == "offset_minutes"
+    expect post_call(gus, "Bo", first, 5579).text_at("call_time") == "99:59"
+    path = "/calls/{post_call(gus, "Ada", first, -420).text_at("id")}"
     expect gus.patch(path, `{"offset_minutes":-421}`).status() == 400
-    expect put_day(office, "2027-03-01", "06:59").status() == 409
-    expect put_day(office, "2027-03-01", "07:01").status() == 409
+    expect put_day(office, first, "06:59").status() == 409
+    expect put_day(office, first, "07:01").status() == 409
     expect gus.get(path).text_at("call_time") == "00:00"
   })
 }
@@ -122,7 +123,7 @@ test "a call can't leave 00:00 to 99:59, by its offset or by the general call" {
 // No route gets this far, since each refuses such an offset itself.
 test "the database refuses an offset that leaves 00:00 to 99:59" {
   with_server(() => {
-    _ = post_call(one_day().1, "Ada", 0)
+    _ = post_call(one_day().1, "Ada", first, 0)
     for offset in [-420, 5579] {
       expect run_sql("update crew_call set offset_minutes = {offset}") succeeds
     }
@@ -138,7 +139,7 @@ test "the database refuses an offset that leaves 00:00 to 99:59" {
 
 test "the database refuses a call on a date that has no day" {
   with_server(() => {
-    _ = post_call(one_day().1, "Ada", 0)
+    _ = post_call(one_day().1, "Ada", first, 0)
     expect run_sql("update crew_call set date = '2027-03-02'") fails error.Error { status: 409, .. }
   })
 }
@@ -154,21 +155,21 @@ test "once a database is upgraded, a general call is refused only if a call woul
   ]
   with_upgraded_server(:before_used_names, rows, () => {
     office = signed_in("office")
-    expect put_day(office, "2027-03-02", "06:00").text_at("error")
+    expect put_day(office, second, "06:00").text_at("error")
       == "That would put a crew call before 00:00 or after 99:59."
-    expect put_day(office, "2027-03-02", "06:40").status() == 200
+    expect put_day(office, second, "06:40").status() == 200
   })
 }
 
 test "a call needs a day, and goes when its day does" {
   with_server(() => {
     (office, gus) = one_day()
-    expect post_call(gus, "Ada", 0, date: "2027-03-02").status() == 404
-    path = "/calls/{post_call(gus, "Ada", 0).text_at("id")}"
-    expect office.delete("/days/2027-03-01").status() == 409
+    expect post_call(gus, "Ada", second, 0).status() == 404
+    path = "/calls/{post_call(gus, "Ada", first, 0).text_at("id")}"
+    expect office.delete("/days/{first}").status() == 409
     expect gus.get(path).status() == 200
     set_clock("2027-03-08T19:00:00Z")
-    expect office.delete("/days/2027-03-01").status() == 204
+    expect office.delete("/days/{first}").status() == 204
     expect gus.get(path).status() == 404
   })
 }
@@ -176,10 +177,10 @@ test "a call needs a day, and goes when its day does" {
 test "when a head and the office each move a call at once, it still can't pass 00:00" {
   with_server(() => {
     (office, gus) = one_day()
-    path = "/calls/{post_call(gus, "Ada", 0).text_at("id")}"
+    path = "/calls/{post_call(gus, "Ada", first, 0).text_at("id")}"
     replies = at_once(
       () => gus.patch(path, `{"offset_minutes":-300}`),
-      () => put_day(office, "2027-03-01", "04:00"),
+      () => put_day(office, first, "04:00"),
     )
 
     call_time = gus.get(path).text_at("call_time")
@@ -191,14 +192,14 @@ test "when a head and the office each move a call at once, it still can't pass 0
 test "a retry doesn't add a call twice, even if a reply is lost" {
   with_server(() => {
     gus = one_day().1.with_header("idempotency-key", "k")
-    _ = simulate(only: [:lost_reply], () => post_call(gus, "Ada", 0))
-    expect post_call(gus, "Ada", 0).status() == 201
+    _ = simulate(only: [:lost_reply], () => post_call(gus, "Ada", first, 0))
+    expect post_call(gus, "Ada", first, 0).status() == 201
     expect test_db.rows("select id from crew_call").size == 1
   })
 }
 
 // Follows the pages of a list, two calls at a time, and checks each page's total.
-fn listed(head: TestClient, query: Str, date: Str = "2027-03-01") -> List<Text> {
+fn listed(head: TestClient, date: Str, query: Str = "") -> List<Text> {
   path = "/days/{date}/calls?limit=2&{query}"
   var page = head.get(path), lines = List<Text>()
   total = page.int_at("total")
@@ -220,44 +221,45 @@ test "a head filters, searches, sorts and pages their own crew's calls on one da
   with_server(() => {
     (office, gus) = one_day()
     cam = new_head(office, "cam")
-    _ = put_day(office, "2027-03-02")
-    _ = post_call(gus, "Dee", 1110, "Rigger", "Quarry")
-    _ = post_call(gus, "Cy", 0, "Grip", "Quarry")
-    _ = post_call(gus, "Ada", 0, "Key Grip")
-    _ = post_call(gus, "Bo", -90)
-    _ = post_call(gus, "Tomorrow", 0, date: "2027-03-02")
-    _ = post_call(cam, "Adam", -30, "Grip", "Quarry")
+    _ = put_day(office, second)
+    _ = post_call(gus, "Dee", first, 1110, "Rigger", "Quarry")
+    _ = post_call(gus, "Cy", first, 0, "Grip", "Quarry")
+    _ = post_call(gus, "Ada", first, 0, "Key Grip")
+    _ = post_call(gus, "Bo", first, -90)
+    _ = post_call(gus, "Tomorrow", second, 0)
+    _ = post_call(cam, "Adam", first, -30, "Grip", "Quarry")
 
-    expect listed(gus, "") == ["05:30 Bo", "07:00 Ada", "07:00 Cy", "25:30 Dee"]
-    expect listed(gus, "sort=-call_time") == ["25:30 Dee", "07:00 Ada", "07:00 Cy", "05:30 Bo"]
-    expect listed(gus, "role=Grip") == ["05:30 Bo", "07:00 Cy"]
+    expect listed(gus, first) == ["05:30 Bo", "07:00 Ada", "07:00 Cy", "25:30 Dee"]
+    expect listed(gus, first, "sort=-call_time")
+      == ["25:30 Dee", "07:00 Ada", "07:00 Cy", "05:30 Bo"]
+    expect listed(gus, first, "role=Grip") == ["05:30 Bo", "07:00 Cy"]
     for query in ["role=grip", "location=quarry", "location=Stage", "search=_"] {
-      expect listed(gus, query).is_empty()
+      expect listed(gus, first, query).is_empty()
     }
 
-    expect listed(gus, "search=rigg") == ["25:30 Dee"]
-    expect listed(gus, "location=Quarry") == ["07:00 Cy", "25:30 Dee"]
-    expect listed(gus, "role=Grip&location=Quarry") == ["07:00 Cy"]
-    expect listed(gus, "search=ADA") == ["07:00 Ada"]
-    expect listed(gus, "search=grip&location=Stage+1") == ["05:30 Bo", "07:00 Ada"]
-    expect listed(gus, "search=quar") == ["07:00 Cy", "25:30 Dee"]
-    expect listed(gus, "search=%25").is_empty()
-    expect listed(gus, "role=&location=&search=&sort=&department_id=2") == listed(gus, "")
-    expect listed(cam, "") == ["06:30 Adam"]
+    expect listed(gus, first, "search=rigg") == ["25:30 Dee"]
+    expect listed(gus, first, "location=Quarry") == ["07:00 Cy", "25:30 Dee"]
+    expect listed(gus, first, "role=Grip&location=Quarry") == ["07:00 Cy"]
+    expect listed(gus, first, "search=ADA") == ["07:00 Ada"]
+    expect listed(gus, first, "search=grip&location=Stage+1") == ["05:30 Bo", "07:00 Ada"]
+    expect listed(gus, first, "search=quar") == ["07:00 Cy", "25:30 Dee"]
+    expect listed(gus, first, "search=%25").is_empty()
+    expect listed(gus, first, "role=&location=&search=&sort=&department_id=2") == listed(gus, first)
+    expect listed(cam, first) == ["06:30 Adam"]
 
     // Another head's place in their list is no way into it.
-    next = gus.get("/days/2027-03-01/calls?limit=1").text_at("next")
-    expect cam.get("/days/2027-03-01/calls?after={next}").int_at("items.size") == 1
+    next = gus.get("/days/{first}/calls?limit=1").text_at("next")
+    expect cam.get("/days/{first}/calls?after={next}").int_at("items.size") == 1
 
-    expect gus.get("/days/2027-03-01/calls?sort=department_id").text_at("field") == "sort"
+    expect gus.get("/days/{first}/calls?sort=department_id").text_at("field") == "sort"
     expect gus.get("/days/2027-03-09/calls").status() == 404
-    expect office.get("/days/2027-03-01/calls").status() == 403
+    expect office.get("/days/{first}/calls").status() == 403
   })
 }
 
 // Returns the names of the calls that a search finds.
 fn found(head: TestClient, part: Str) -> List<Text> {
-  listed(head, "search={part.percent_encode()}").map(line => line.trim_prefix("07:00 "))
+  listed(head, first, "search={part.percent_encode()}").map(line => line.trim_prefix("07:00 "))
 }
 
 test "a search ignores case in every alphabet, and how an accent was typed, but not the accent" {
@@ -265,15 +267,15 @@ test "a search ignores case in every alphabet, and how an accent was typed, but 
     (office, gus) = one_day()
     (whole, marked) = ("Jos\u{e9}", "Jose\u{301}")
     for name in ["Émile", "Emile", "Ольга", "Łukasz", whole, marked] {
-      _ = post_call(gus, name, 0, "Rigger", "Quarry")
+      _ = post_call(gus, name, first, 0, "Rigger", "Quarry")
     }
 
-    _ = post_call(new_head(office, "cam"), "Émile", 0, "Rigger", "Quarry")
+    _ = post_call(new_head(office, "cam"), "Émile", first, 0, "Rigger", "Quarry")
     expect found(gus, "émile") == ["Émile"] and found(gus, "emile") == ["Emile"]
     expect found(gus, "ОЛЬГА") == ["Ольга"] and found(gus, "łukasz") == ["Łukasz"]
     for part in ["JOS\u{c9}", "JOSE\u{301}"] { expect found(gus, part) == [marked, whole] }
     expect found(gus, "jose").is_empty()
-    expect gus.get("/days/2027-03-01/calls?search=a%00").status() == 400
+    expect gus.get("/days/{first}/calls?search=a%00").status() == 400
   })
 }
 
@@ -294,7 +296,7 @@ test "a search finds a call that an earlier build saved, and follows its member'
     _ = post_head(signed_in("office"), "gus", 7)
     gus = signed_in("gus")
     for part in ["ZOË", "électricien", "CHÂT"] { expect found(gus, part) == ["Zoë"] }
-    expect listed(gus, "role={"électricien".percent_encode()}").is_empty()
+    expect listed(gus, first, "role={"électricien".percent_encode()}").is_empty()
 
     _ = gus.patch("/crew/{gus.get("/crew").text_at("items.0.id")}", `{"name":"Åsa"}`)
     expect found(gus, "åsa") == ["Åsa"] and found(gus, "ZOË").is_empty()
@@ -305,18 +307,18 @@ test "a name, a role or a location has up to 200 characters" {
   with_server(() => {
     gus = one_day().1
     (longest, too_long) = ("é".repeat(200), "é".repeat(201))
-    expect post_call(gus, longest, 0, longest, longest).status() == 201
-    expect post_call(gus, too_long, 0).text_at("field") == "name"
-    expect post_call(gus, "Ada", 0, too_long).text_at("field") == "role"
-    expect post_call(gus, "Ada", 0, "Grip", too_long).text_at("field") == "location"
+    expect post_call(gus, longest, first, 0, longest, longest).status() == 201
+    expect post_call(gus, too_long, first, 0).text_at("field") == "name"
+    expect post_call(gus, "Ada", first, 0, too_long).text_at("field") == "role"
+    expect post_call(gus, "Ada", first, 0, "Grip", too_long).text_at("field") == "location"
   })
 }
 
 test "calls with the same time and name are each listed once" {
   with_server(() => {
     gus = one_day().1
-    for _ in 0..5 { _ = post_call(gus, "Ada", 0) }
-    expect listed(gus, "").size == 5
+    for _ in 0..5 { _ = post_call(gus, "Ada", first, 0) }
+    expect listed(gus, first).size == 5
   })
 }
 
@@ -325,13 +327,13 @@ test "two heads of one department share its calls" {
     (office, gus) = one_day()
     _ = post_head(office, "gil", office.get("/heads").int_at("items.0.department_id"))
     gil = signed_in("gil")
-    ada = "/calls/{post_call(gus, "Ada", 0).text_at("id")}"
-    bo = "/calls/{post_call(gil, "Bo", 30).text_at("id")}"
+    ada = "/calls/{post_call(gus, "Ada", first, 0).text_at("id")}"
+    bo = "/calls/{post_call(gil, "Bo", first, 30).text_at("id")}"
     expect gil.patch(ada, `{"offset_minutes":60}`).status() == 200
-    for head in [gus, gil] { expect listed(head, "") == ["07:30 Bo", "08:00 Ada"] }
+    for head in [gus, gil] { expect listed(head, first) == ["07:30 Bo", "08:00 Ada"] }
 
     expect gus.delete(bo).status() == 204
-    expect listed(gil, "") == ["08:00 Ada"]
+    expect listed(gil, first) == ["08:00 Ada"]
   })
 }
 
@@ -340,20 +342,21 @@ test "when two heads change one call at once, neither change is lost" {
     (office, gus) = one_day()
     _ = post_head(office, "gil", office.get("/heads").int_at("items.0.department_id"))
     gil = signed_in("gil")
-    path = "/calls/{post_call(gus, "Ada", 0).text_at("id")}"
+    path = "/calls/{post_call(gus, "Ada", first, 0).text_at("id")}"
     replies = at_once(
       () => gus.patch(path, `{"offset_minutes":60}`),
       () => gil.patch(path, `{"name":"Ava"}`),
     )
 
-    expect statuses(replies) == [200, 200] and listed(gus, "") == ["08:00 Ava"]
+    expect statuses(replies) == [200, 200] and listed(gus, first) == ["08:00 Ava"]
   })
 }
 
 test "a department's calls stay when its head is removed, and don't follow that head elsewhere" {
   with_server(() => {
     (office, gus) = one_day()
-    path = "/calls/{post_call(gus.with_header("idempotency-key", "k"), "Ada", 0).text_at("id")}"
+    path =
+      "/calls/{post_call(gus.with_header("idempotency-key", "k"), "Ada", first, 0).text_at("id")}"
     account = office.get("/heads")
     expect office.delete("/heads/{account.text_at("items.0.id")}").status() == 204
 
@@ -361,11 +364,12 @@ test "a department's calls stay when its head is removed, and don't follow that 
     _ = post_head(office, "gus", post_department(office, "Camera").int_at("id"))
     moved = signed_in("gus")
     expect gus.get(path).status() == 401
-    expect moved.get(path).status() == 404 and listed(moved, "").is_empty()
-    expect post_call(moved.with_header("idempotency-key", "k"), "Bo", 0).text_at("name") == "Bo"
+    expect moved.get(path).status() == 404 and listed(moved, first).is_empty()
+    expect post_call(moved.with_header("idempotency-key", "k"), "Bo", first, 0).text_at("name")
+      == "Bo"
 
     _ = post_head(office, "gil", account.int_at("items.0.department_id"))
-    expect listed(signed_in("gil"), "") == ["07:00 Ada"]
+    expect listed(signed_in("gil"), first) == ["07:00 Ada"]
   })
 }
 
@@ -381,10 +385,6 @@ pub fn call_member(
   details = json.object().put("crew_id", id).put("location", location)
   head.post("/days/{date}/calls", details.put("offset_minutes", offset).finish())
 }
-
-const first = "2027-03-01"
-const second = "2027-03-02"
-const third = "2027-03-03"
 
 // Gus is Grip's head, and `ada` and `bo` are its members' ids.
 data Shoot { office: TestClient, gus: TestClient, ada: Text, bo: Text }
@@ -422,7 +422,7 @@ test "a member is called once on a day, with their name and role" {
     expect again.status() == 409 and again.text_at("code") == "already_called"
     path = "/days/{first}/calls"
     expect gus.post(path, call_with([("crew_id", ada), ("name", "Ada")], -45)).status() == 400
-    by_name = post_call(gus, "Ada", 0)
+    by_name = post_call(gus, "Ada", first, 0)
     expect by_name.status() == 201 and by_name.json_at("crew_id") == "null"
     expect by_name.json_at("short_by_minutes") == "null"
     expect gus.post(path, call_with([("crew_id", bo), ("role", "Driver")])).text_at("role")
@@ -486,9 +486,10 @@ test "a member's calls follow their name but not their role, and stay when they'
     path = "/calls/{call_member(gus, ada, first).text_at("id")}"
     _ = call_member(gus, bo, first)
     expect gus.patch("/crew/{ada}", `{"name":"Zed","role":"Key Grip"}`).status() == 200
-    expect listed(gus, "") == ["07:00 Bo", "07:00 Zed"]
+    expect listed(gus, first) == ["07:00 Bo", "07:00 Zed"]
     expect gus.get(path).text_at("role") == "Rigger"
-    expect listed(gus, "search=zed") == ["07:00 Zed"] and listed(gus, "search=ada").is_empty()
+    expect listed(gus, first, "search=zed") == ["07:00 Zed"]
+      and listed(gus, first, "search=ada").is_empty()
     expect gus.patch(path, `{"name":"Ada"}`).status() == 400
     expect call_member(gus, ada, third).text_at("role") == "Key Grip"
 
@@ -506,7 +507,7 @@ test "a patch can't name a member's call, or change whose any call is" {
   with_server(() => {
     Shoot { gus, ada, bo, .. } = three_days()
     members = "/calls/{call_member(gus, ada, first).text_at("id")}"
-    by_name = "/calls/{post_call(gus, "Bo", 0).text_at("id")}"
+    by_name = "/calls/{post_call(gus, "Bo", first, 0).text_at("id")}"
     for body in [`{"name":"Ada"}`, `{"name":null}`] {
       expect gus.patch(members, body).text_at("field") == "name"
     }
@@ -541,7 +542,7 @@ test "when two heads call one member at once, only one call is made" {
     replies = at_once(() => call_member(gus, ada, first), () => call_member(gil, ada, first))
     expect statuses(replies).sorted() == [201, 409]
     expect replies.any(reply => reply.contains("already_called"))
-    expect listed(gus, "") == ["07:00 Ada"]
+    expect listed(gus, first) == ["07:00 Ada"]
   })
 }
 
@@ -561,11 +562,11 @@ test "a member who's renamed or removed just as they're called leaves a call tha
     )
 
     if not is_removed {
-      expect statuses(replies) == [201, 200] and listed(gus, "") == ["07:00 Zed"]
+      expect statuses(replies) == [201, 200] and listed(gus, first) == ["07:00 Zed"]
     } else if statuses(replies) == [201, 204] {
       expect gus.get("/days/{first}/calls").json_at("items.0.crew_id") == "null"
     } else {
-      expect statuses(replies) == [404, 204] and listed(gus, "").is_empty()
+      expect statuses(replies) == [404, 204] and listed(gus, first).is_empty()
     }
   })
 }
@@ -583,7 +584,7 @@ test "a call that was stored before there were crew lists is a call by name" {
     _ = post_head(signed_in("office"), "gus", 7)
     gus = signed_in("gus")
     expect call_member(gus, post_member(gus, "Ada").text_at("id"), first).status() == 201
-    expect listed(gus, "") == ["06:15 Ada", "07:00 Ada"]
+    expect listed(gus, first) == ["06:15 Ada", "07:00 Ada"]
 
     path = "/calls/{gus.get("/days/{first}/calls").text_at("items.0.id")}"
     renamed = gus.patch(path, `{"name":"Ava"}`)
@@ -619,9 +620,9 @@ test "a copy calls the department's members who aren't called yet, and nobody el
     (cam, teacher) = (new_head(office, "cam"), signed_in("teacher"))
     _ = call_member(gus, ada, first, -45)
     _ = call_member(gus, bo, first, 30)
-    _ = post_call(gus, "Cy", 0)
+    _ = post_call(gus, "Cy", first, 0)
     expect call_member(cam, post_member(cam, "Dee").text_at("id"), first).status() == 201
-    expect put_minor_call(teacher, post_minor(teacher, "Zoe").text_at("id"), 0, first).status()
+    expect put_minor_call(teacher, post_minor(teacher, "Zoe").text_at("id"), first, 0).status()
       == 200
     _ = put_day(office, second, "08:00")
     _ = call_member(gus, bo, second, 0, "Stage 1")
@@ -640,7 +641,7 @@ test "a copy from a later day keeps each call's own role and location, and is th
     Shoot { gus, ada, bo, .. } = three_days()
     _ = gus.post("/days/{third}/calls", call_with([("crew_id", ada), ("role", "Driver")]))
     _ = call_member(gus, bo, third, 30, "Beach")
-    _ = post_call(gus, "Ada", 60, date: first)
+    _ = post_call(gus, "Ada", first, 60)
     expect counts(copy_day(gus, third, first)) == (2, 0)
     expect sheet(gus, first)
       == ["07:00 Ada, Driver, Quarry", "07:30 Bo, Dolly Grip, Beach", "08:00 Ada, Grip, Stage 1"]
@@ -678,7 +679,7 @@ test "a call that's skipped doesn't have to fit the day" {
     Shoot { office, gus, ada, bo } = three_days()
     _ = call_member(gus, ada, first, -45)
     _ = call_member(gus, bo, first, 30)
-    _ = post_call(gus, "Cy", -45)
+    _ = post_call(gus, "Cy", first, -45)
     _ = put_day(office, second, "00:30")
     _ = call_member(gus, ada, second)
     expect counts(copy_day(gus, first, second)) == (1, 2)
@@ -754,17 +755,17 @@ test "a late wrap makes a call short, for those who worked that day, and doesn't
     expect put_day(office, first, wrap: "25:30").status() == 200
     expect shorts(gus, second) == ["Ada 315", "Bo 0"]
     expect gus.get(path).text_at("call_time") == "06:15"
-    expect listed(gus, "short=true", second) == ["06:15 Ada"]
-    expect listed(gus, "short=false", second) == ["06:15 Bo"]
-    expect listed(gus, "short=true&search=bo", second).is_empty()
+    expect listed(gus, second, "short=true") == ["06:15 Ada"]
+    expect listed(gus, second, "short=false") == ["06:15 Bo"]
+    expect listed(gus, second, "short=true&search=bo").is_empty()
     for word in ["maybe", "yes", "1"] {
       expect gus.get("/days/{second}/calls?short={word}").status() == 400
     }
 
     expect gus.patch(path, `{"offset_minutes":269}`).int_at("short_by_minutes") == 1
-    expect listed(gus, "short=true", second) == ["11:29 Ada"]
+    expect listed(gus, second, "short=true") == ["11:29 Ada"]
     expect gus.patch(path, `{"offset_minutes":270}`).int_at("short_by_minutes") == 0
-    expect listed(gus, "short=true", second).is_empty()
+    expect listed(gus, second, "short=true").is_empty()
   })
 }
 
@@ -804,10 +805,10 @@ test "only a member's own calls count, and only while their day is kept" {
   with_server(() => {
     Shoot { office, gus, ada, .. } = three_days()
     _ = put_day(office, second, wrap: "25:30")
-    _ = post_call(gus, "Ada", 0, date: second)
+    _ = post_call(gus, "Ada", second, 0)
     _ = call_member(gus, post_member(gus, "Ada").text_at("id"), second)
     _ = call_member(gus, ada, third)
-    _ = post_call(gus, "Cy", 0, date: third)
+    _ = post_call(gus, "Cy", third, 0)
     expect shorts(gus, third) == ["Ada 0", "Cy null"]
     _ = call_member(gus, ada, second)
     expect shorts(gus, third) == ["Ada 270", "Cy null"]
@@ -848,17 +849,17 @@ test "`short` works with the other filters, the order and pages, in the head's d
       for date in [first, second] { _ = call_member(head, id, date, offset, location) }
     }
 
-    for name in ["Eve", "Fay"] { _ = post_call(gus, name, 0, date: second) }
+    for name in ["Eve", "Fay"] { _ = post_call(gus, name, second, 0) }
 
-    expect listed(gus, "short=true", second) == ["07:00 Bo", "07:30 Ada", "08:00 Cy"]
-    expect listed(gus, "short=true&sort=-call_time", second)
+    expect listed(gus, second, "short=true") == ["07:00 Bo", "07:30 Ada", "08:00 Cy"]
+    expect listed(gus, second, "short=true&sort=-call_time")
       == ["08:00 Cy", "07:30 Ada", "07:00 Bo"]
-    expect listed(gus, "short=false", second) == ["07:00 Eve", "07:00 Fay", "07:15 Dee"]
-    expect listed(gus, "short=true&location=Quarry", second) == ["07:30 Ada", "08:00 Cy"]
-    expect listed(gus, "short=false&role=Rigger", second) == ["07:15 Dee"]
-    expect listed(gus, "short=", second).size == 6
-    expect listed(gus, "short=false", first).size == 4
-    expect listed(cam, "short=true", second) == ["07:00 Adam"]
-    expect listed(cam, "short=false", second).is_empty()
+    expect listed(gus, second, "short=false") == ["07:00 Eve", "07:00 Fay", "07:15 Dee"]
+    expect listed(gus, second, "short=true&location=Quarry") == ["07:30 Ada", "08:00 Cy"]
+    expect listed(gus, second, "short=false&role=Rigger") == ["07:15 Dee"]
+    expect listed(gus, second, "short=").size == 6
+    expect listed(gus, first, "short=false").size == 4
+    expect listed(cam, second, "short=true") == ["07:00 Adam"]
+    expect listed(cam, second, "short=false").is_empty()
   })
 }

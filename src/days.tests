@@ -115,7 +115,7 @@ test "a day that's moved into the past just as it's removed is kept with those t
 test "a late repeat of a day's times gets the first reply, and saves nothing" {
   with_server(() => {
     shoot = three_days()
-    _ = put_minor_call(shoot.teacher, shoot.zoe, 60)
+    _ = put_minor_call(shoot.teacher, shoot.zoe, "2027-03-02", 60)
     retrying = shoot.office.with_header("idempotency-key", "k")
     planned = put_day(retrying, "2027-03-01")
     expect put_day(shoot.office, "2027-03-01", wrap: "25:30").status() == 200
@@ -194,8 +194,8 @@ test "a moved day takes all of its calls, and leaves none on the old date" {
   with_server(() => {
     shoot = three_days()
     ada = call_member(shoot.gus, shoot.ada, "2027-03-02", -45).text_at("id")
-    _ = post_call(shoot.cam, "Cy", 30, date: "2027-03-02")
-    _ = put_minor_call(shoot.teacher, shoot.zoe, 60)
+    _ = post_call(shoot.cam, "Cy", "2027-03-02", 30)
+    _ = put_minor_call(shoot.teacher, shoot.zoe, "2027-03-02", 60)
     lists = shoot.lists("2027-03-02")
 
     moved = post_move(shoot.office, "2027-03-02", "2027-03-08")
@@ -220,7 +220,7 @@ test "a refused move gets the first of its refusals, and changes nothing" {
   with_server(() => {
     shoot = three_days()
     _ = call_member(shoot.gus, shoot.ada, "2027-03-02")
-    _ = put_minor_call(shoot.teacher, shoot.zoe, 0)
+    _ = put_minor_call(shoot.teacher, shoot.zoe, "2027-03-02", 0)
     at_first = shoot.everything()
 
     taken = post_move(shoot.office, "2027-03-02", "2027-03-04")
@@ -268,7 +268,7 @@ test "a moved day's wrap holds a minor on the day after its new date" {
   with_server(() => {
     Shoot { office, teacher, zoe, .. } = three_days()
     _ = put_day(office, "2027-03-02", wrap: "25:30")
-    expect put_minor_call(teacher, zoe, 60, "2027-03-04").text_at("call_time") == "08:00"
+    expect put_minor_call(teacher, zoe, "2027-03-04", 60).text_at("call_time") == "08:00"
     expect post_move(office, "2027-03-02", "2027-03-03").status() == 200
 
     sheet = teacher.get("/days/2027-03-04/minors")
@@ -301,7 +301,10 @@ test "yesterday can't be moved while a minor rests, and the reply is the same wi
   with_server(() => {
     shoot = three_days()
     has_minor = each(true, false)
-    if has_minor { _ = put_minor_call(shoot.teacher, shoot.zoe, 60) }
+    if has_minor {
+      _ = put_minor_call(shoot.teacher, shoot.zoe, "2027-03-02", 60)
+    }
+
     _ = put_day(shoot.office, "2027-03-01", wrap: "25:30")
     at_first = shoot.everything()
 
@@ -339,7 +342,10 @@ test "a day can't be moved to where it would have begun, and can be moved back f
   with_server(() => {
     shoot = three_days("2027-01-07T12:00:00Z")
     _ = call_member(shoot.gus, shoot.ada, "2027-03-02")
-    if each(true, false) { _ = put_minor_call(shoot.teacher, shoot.zoe, 60) }
+    if each(true, false) {
+      _ = put_minor_call(shoot.teacher, shoot.zoe, "2027-03-02", 60)
+    }
+
     at_first = shoot.everything()
     for to in ["2027-01-04", "2027-01-07", "2026-12-31"] {
       refused = post_move(shoot.office, "2027-03-02", to)
@@ -444,7 +450,7 @@ test "a call that's made just as its day is moved goes along, or is refused" {
         match way {
           "member" => call_member(shoot.gus, shoot.ada, "2027-03-02")
           "copy" => copy_day(shoot.gus, "2027-03-01", "2027-03-02")
-          else => put_minor_call(shoot.teacher, shoot.zoe, 0)
+          else => put_minor_call(shoot.teacher, shoot.zoe, "2027-03-02", 0)
         }
       },
     )
@@ -466,8 +472,8 @@ test "a day is moved or removed, though a head removes one of its calls at that 
   set_time_limit(5m)
   with_server(() => {
     shoot = three_days()
-    _ = post_call(shoot.gus, "Bo", 0, date: "2027-03-02")
-    cy = post_call(shoot.gus, "Cy", 0, date: "2027-03-02").text_at("id")
+    _ = post_call(shoot.gus, "Bo", "2027-03-02", 0)
+    cy = post_call(shoot.gus, "Cy", "2027-03-02", 0).text_at("id")
     (is_move, has_key) = (each(true, false), each(true, false))
     office = if has_key { shoot.office.with_header("idempotency-key", "k") } else { shoot.office }
     replies = at_once(

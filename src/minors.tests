@@ -53,7 +53,7 @@ test "the office can't remove the teacher, and the teacher is neither the office
       else panic("no id")
     expect office.delete("/heads/{id}").status() == 404
     expect put_day(teacher, "2027-03-01").status() == 403
-    expect post_call(teacher, "Ada", 0).status() == 403
+    expect post_call(teacher, "Ada", "2027-03-01", 0).status() == 403
     expect teacher.get("/minors").status() == 200
   })
 }

@@ -194,7 +194,7 @@ fn Shoot.take_step(edit self, step: Step) {
       @exchange(one, other)
     }
     :add_call(head, date, who, offset) => {
-      reply = post_call(@heads[Int(head)], who.name, offset.minutes, date: date.text)
+      reply = post_call(@heads[Int(head)], who.name, date.text, offset.minutes)
       expect reply.status() == (@refusal(date, offset) else 201)
       if reply.status() != 201 { return }
       id = reply.text_at("id")
@@ -263,7 +263,7 @@ fn Shoot.take_step(edit self, step: Step) {
       @members[member] = OnCrew { id, name: :ada, turnaround: 720 }
     }
     :call_minor(minor, date, offset) => {
-      reply = put_minor_call(@teacher, @roll[minor].id, offset.minutes, date.text)
+      reply = put_minor_call(@teacher, @roll[minor].id, date.text, offset.minutes)
       if @refusal(date, offset) is some(status) {
         expect reply.status() == status
       } else if @conflict(minor, date, offset) is some(code) {

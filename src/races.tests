@@ -49,9 +49,9 @@ test "no change to a call makes the office's change to its day fail, or fails it
     gus = new_head(office, "gus")
     (ada, zoe) = (post_member(gus, "Ada").text_at("id"), post_minor(teacher, "Zoe").text_at("id"))
     call = call_member(gus, ada, date).text_at("id")
-    _ = post_call(gus, "Bo", 0, date: date)
+    _ = post_call(gus, "Bo", date, 0)
     _ = call_member(gus, post_member(gus, "Cy").text_at("id"), "2027-03-01")
-    _ = put_minor_call(teacher, zoe, 60)
+    _ = put_minor_call(teacher, zoe, date, 60)
 
     // A key makes the office's transaction longer, which gives the other more chances to cut in.
     keyed = office.with_header("idempotency-key", "k")
@@ -66,13 +66,13 @@ test "no change to a call makes the office's change to its day fail, or fails it
       },
       () => {
         match call_change {
-          :add_call => post_call(gus, "Dee", 0, date: date)
+          :add_call => post_call(gus, "Dee", date, 0)
           :copy_calls => copy_day(gus, "2027-03-01", date)
           :change_call => gus.patch("/calls/{call}", `{"offset_minutes":30}`)
           :remove_call => gus.delete("/calls/{call}")
           :rename_member => gus.patch("/crew/{ada}", `{"name":"Ava"}`)
           :remove_member => gus.delete("/crew/{ada}")
-          :call_minor => put_minor_call(teacher, zoe, 90)
+          :call_minor => put_minor_call(teacher, zoe, date, 90)
           :cancel_minor => teacher.delete("/days/{date}/minors/{zoe}")
           :remove_minor => teacher.delete("/minors/{zoe}")
         }

@@ -66,8 +66,8 @@ fn new_shoot() -> Shoot {
   gus = new_head(office, "gus")
   (ada, zoe) = (post_member(gus, "Ada").text_at("id"), post_minor(teacher, "Zoe").text_at("id"))
   _ = call_member(gus, ada, "2027-03-01")
-  _ = put_minor_call(teacher, zoe, 0)
-  call = post_call(gus, "Bo", 0, date: date).text_at("id")
+  _ = put_minor_call(teacher, zoe, date, 0)
+  call = post_call(gus, "Bo", date, 0).text_at("id")
   Shoot { office, teacher, gus, ada, call, zoe }
 }
 
@@ -82,12 +82,12 @@ fn Shoot.send(self, write: Write, key: Str) -> Reply {
     :add_department => post_department(office, "Unit {n}")
     :add_member => post_member(gus, "Cy")
     :change_member => gus.patch("/crew/{@ada}", renamed)
-    :add_call => post_call(gus, "Dee", n, date: date)
+    :add_call => post_call(gus, "Dee", date, n)
     :change_call => gus.patch("/calls/{@call}", renamed)
     :copy_calls => copy_day(gus, "2027-03-01", date)
     :add_minor => post_minor(teacher, "Kit")
     :change_minor => teacher.patch("/minors/{@zoe}", renamed)
-    :call_minor => put_minor_call(teacher, @zoe, n)
+    :call_minor => put_minor_call(teacher, @zoe, date, n)
     :cancel_minor => teacher.delete("/days/{date}/minors/{@zoe}")
     :remove_call => gus.delete("/calls/{@call}")
     :remove_member => gus.delete("/crew/{@ada}")

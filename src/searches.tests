@@ -80,7 +80,14 @@ fn head_with(calls: [Call]) -> TestClient {
   _ = put_day(office, "2027-03-01")
   gus = new_head(office, "gus")
   for at, call in calls {
-    _ = post_call(gus, spelled(call.name), at, spelled(call.role), spelled(call.location))
+    _ = post_call(
+      gus,
+      spelled(call.name),
+      "2027-03-01",
+      at,
+      spelled(call.role),
+      spelled(call.location),
+    )
   }
 
   gus
