@@ -1,5 +1,5 @@
 import server/scenarios { Reply, TestClient, anonymous }
-import ./departments { new_head, post_head }
+import ./departments { new_head, second_head }
 import ./main { with_server }
 import ./sign_in { signed_in }
 
@@ -81,7 +81,7 @@ test "a crew list is for its own department's heads, and nobody else" {
   with_server(() => {
     office = signed_in("office")
     gus = new_head(office, "gus")
-    _ = post_head(office, "gil", office.get("/heads").int_at("items.0.department_id"))
+    gil = second_head(office)
     added = post_member(gus, "Ada")
     (path, unknown) = ("/crew/{added.text_at("id")}", "/crew/{no_such_id}")
 
@@ -102,7 +102,7 @@ test "a crew list is for its own department's heads, and nobody else" {
     }
 
     expect gus.patch(path, `{"department_id":2}`).status() == 400
-    expect signed_in("gil").get("/crew").json_at("items") == "[{added.body}]"
+    expect gil.get("/crew").json_at("items") == "[{added.body}]"
   })
 }
 

@@ -3,11 +3,10 @@ import server/scenarios { Reply, TestClient }
 import server/test_db
 import ./crew { no_such_id, post_member }
 import ./days { put_day, set_clock }
-import ./departments { new_head, post_department, post_head }
+import ./departments { post_department, post_head, second_head }
 import ./main { at_once, run_sql, statuses, with_server, with_upgraded_server }
 import ./minor_calls { put_minor_call }
-import ./minors { post_minor }
-import ./shoot { first, second, third }
+import ./shoot { Shoot, first, new_shoot, second, third }
 import ./sign_in { signed_in }
 
 with scenarios
@@ -24,16 +23,9 @@ pub fn post_call(
   head.post("/days/{date}/calls", details.put("offset_minutes", offset).finish())
 }
 
-// Returns the office and a head, on a shoot whose general call on 2027-03-01 is 07:00.
-fn one_day() -> (TestClient, TestClient) {
-  office = signed_in("office")
-  expect put_day(office, first).status() == 200
-  (copy office, new_head(office, "gus"))
-}
-
 test "a call follows its offset and the general call, past midnight too" {
   with_server(() => {
-    (office, gus) = one_day()
+    Shoot { office, gus, .. } = new_shoot([first])
     added = post_call(gus, "Ada", first, -45)
     expect added.status() == 201 and added.text_at("call_time") == "06:15"
 
@@ -50,7 +42,7 @@ test "a call follows its offset and the general call, past midnight too" {
 
 test "each route times a call by the general call of its own day" {
   with_server(() => {
-    (office, gus) = one_day()
+    Shoot { office, gus, .. } = new_shoot([first])
     _ = put_day(office, "2027-03-04", "22:00", "30:00")
     _ = put_day(office, second, "12:30")
     for (date, at_first, moved) in [
@@ -72,7 +64,7 @@ test "each route times a call by the general call of its own day" {
 
 test "only a call's own day limits its offset, and only its own calls limit a day" {
   with_server(() => {
-    (office, gus) = one_day()
+    Shoot { office, gus, .. } = new_shoot([first])
     _ = put_day(office, second, "12:00")
     expect post_call(gus, "Ada", second, -720).text_at("call_time") == "00:00"
     expect post_call(gus, "Ada", first, -720).status() == 400
@@ -83,15 +75,14 @@ test "only a call's own day limits its offset, and only its own calls limit a da
 
 test "nobody else can read, change or remove a department's call" {
   with_server(() => {
-    (office, gus) = one_day()
+    Shoot { office, teacher, gus, cam, .. } = new_shoot([first])
     path = "/calls/{post_call(gus, "Ada", first, 0).text_at("id")}"
-    for (other, status) in [(new_head(office, "cam"), 404), (office, 403)] {
+    for (other, status) in [(cam, 404), (office, 403)] {
       expect other.get(path).status() == status
       expect other.patch(path, `{"offset_minutes":5}`).status() == status
       expect other.delete(path).status() == status
     }
 
-    teacher = signed_in("teacher")
     for asked in [
       copy path,
       "/calls/{no_such_id}",
@@ -108,7 +99,7 @@ test "nobody else can read, change or remove a department's call" {
 
 test "a call can't leave 00:00 to 99:59, by its offset or by the general call" {
   with_server(() => {
-    (office, gus) = one_day()
+    Shoot { office, gus, .. } = new_shoot([first])
     expect post_call(gus, "Ada", first, -421).text_at("field") == "offset_minutes"
     expect post_call(gus, "Ada", first, 5580).text_at("field") == "offset_minutes"
     expect post_call(gus, "Bo", first, 5579).text_at("call_time") == "99:59"
@@ -123,7 +114,7 @@ test "a call can't leave 00:00 to 99:59, by its offset or by the general call" {
 // No route gets this far, since each refuses such an offset itself.
 test "the database refuses an offset that leaves 00:00 to 99:59" {
   with_server(() => {
-    _ = post_call(one_day().1, "Ada", first, 0)
+    _ = post_call(new_shoot([first]).gus, "Ada", first, 0)
     for offset in [-420, 5579] {
       expect run_sql("update crew_call set offset_minutes = {offset}") succeeds
     }
@@ -139,7 +130,7 @@ test "the database refuses an offset that leaves 00:00 to 99:59" {
 
 test "the database refuses a call on a date that has no day" {
   with_server(() => {
-    _ = post_call(one_day().1, "Ada", first, 0)
+    _ = post_call(new_shoot([first]).gus, "Ada", first, 0)
     expect run_sql("update crew_call set date = '2027-03-02'") fails error.Error { status: 409, .. }
   })
 }
@@ -163,7 +154,7 @@ test "once a database is upgraded, a general call is refused only if a call woul
 
 test "a call needs a day, and goes when its day does" {
   with_server(() => {
-    (office, gus) = one_day()
+    Shoot { office, gus, .. } = new_shoot([first])
     expect post_call(gus, "Ada", second, 0).status() == 404
     path = "/calls/{post_call(gus, "Ada", first, 0).text_at("id")}"
     expect office.delete("/days/{first}").status() == 409
@@ -176,7 +167,7 @@ test "a call needs a day, and goes when its day does" {
 
 test "when a head and the office each move a call at once, it still can't pass 00:00" {
   with_server(() => {
-    (office, gus) = one_day()
+    Shoot { office, gus, .. } = new_shoot([first])
     path = "/calls/{post_call(gus, "Ada", first, 0).text_at("id")}"
     replies = at_once(
       () => gus.patch(path, `{"offset_minutes":-300}`),
@@ -191,7 +182,7 @@ test "when a head and the office each move a call at once, it still can't pass 0
 
 test "a retry doesn't add a call twice, even if a reply is lost" {
   with_server(() => {
-    gus = one_day().1.with_header("idempotency-key", "k")
+    gus = new_shoot([first]).gus.with_header("idempotency-key", "k")
     _ = simulate(only: [:lost_reply], () => post_call(gus, "Ada", first, 0))
     expect post_call(gus, "Ada", first, 0).status() == 201
     expect test_db.rows("select id from crew_call").size == 1
@@ -219,9 +210,7 @@ fn listed(head: TestClient, date: Str, query: Str = "") -> List<Text> {
 
 test "a head filters, searches, sorts and pages their own crew's calls on one day" {
   with_server(() => {
-    (office, gus) = one_day()
-    cam = new_head(office, "cam")
-    _ = put_day(office, second)
+    Shoot { office, gus, cam, .. } = new_shoot()
     _ = post_call(gus, "Dee", first, 1110, "Rigger", "Quarry")
     _ = post_call(gus, "Cy", first, 0, "Grip", "Quarry")
     _ = post_call(gus, "Ada", first, 0, "Key Grip")
@@ -264,13 +253,13 @@ fn found(head: TestClient, part: Str) -> List<Text> {
 
 test "a search ignores case in every alphabet, and how an accent was typed, but not the accent" {
   with_server(() => {
-    (office, gus) = one_day()
+    Shoot { gus, cam, .. } = new_shoot([first])
     (whole, marked) = ("Jos\u{e9}", "Jose\u{301}")
     for name in ["Émile", "Emile", "Ольга", "Łukasz", whole, marked] {
       _ = post_call(gus, name, first, 0, "Rigger", "Quarry")
     }
 
-    _ = post_call(new_head(office, "cam"), "Émile", first, 0, "Rigger", "Quarry")
+    _ = post_call(cam, "Émile", first, 0, "Rigger", "Quarry")
     expect found(gus, "émile") == ["Émile"] and found(gus, "emile") == ["Emile"]
     expect found(gus, "ОЛЬГА") == ["Ольга"] and found(gus, "łukasz") == ["Łukasz"]
     for part in ["JOS\u{c9}", "JOSE\u{301}"] { expect found(gus, part) == [marked, whole] }
@@ -305,7 +294,7 @@ test "a search finds a call that an earlier build saved, and follows its member'
 
 test "a name, a role or a location has up to 200 characters" {
   with_server(() => {
-    gus = one_day().1
+    gus = new_shoot([first]).gus
     (longest, too_long) = ("é".repeat(200), "é".repeat(201))
     expect post_call(gus, longest, first, 0, longest, longest).status() == 201
     expect post_call(gus, too_long, first, 0).text_at("field") == "name"
@@ -316,7 +305,7 @@ test "a name, a role or a location has up to 200 characters" {
 
 test "calls with the same time and name are each listed once" {
   with_server(() => {
-    gus = one_day().1
+    gus = new_shoot([first]).gus
     for _ in 0..5 { _ = post_call(gus, "Ada", first, 0) }
     expect listed(gus, first).size == 5
   })
@@ -324,9 +313,8 @@ test "calls with the same time and name are each listed once" {
 
 test "two heads of one department share its calls" {
   with_server(() => {
-    (office, gus) = one_day()
-    _ = post_head(office, "gil", office.get("/heads").int_at("items.0.department_id"))
-    gil = signed_in("gil")
+    Shoot { office, gus, .. } = new_shoot([first])
+    gil = second_head(office)
     ada = "/calls/{post_call(gus, "Ada", first, 0).text_at("id")}"
     bo = "/calls/{post_call(gil, "Bo", first, 30).text_at("id")}"
     expect gil.patch(ada, `{"offset_minutes":60}`).status() == 200
@@ -339,9 +327,8 @@ test "two heads of one department share its calls" {
 
 test "when two heads change one call at once, neither change is lost" {
   with_server(() => {
-    (office, gus) = one_day()
-    _ = post_head(office, "gil", office.get("/heads").int_at("items.0.department_id"))
-    gil = signed_in("gil")
+    Shoot { office, gus, .. } = new_shoot([first])
+    gil = second_head(office)
     path = "/calls/{post_call(gus, "Ada", first, 0).text_at("id")}"
     replies = at_once(
       () => gus.patch(path, `{"offset_minutes":60}`),
@@ -354,11 +341,12 @@ test "when two heads change one call at once, neither change is lost" {
 
 test "a department's calls stay when its head is removed, and don't follow that head elsewhere" {
   with_server(() => {
-    (office, gus) = one_day()
+    Shoot { office, gus, .. } = new_shoot([first])
     path =
       "/calls/{post_call(gus.with_header("idempotency-key", "k"), "Ada", first, 0).text_at("id")}"
-    account = office.get("/heads")
-    expect office.delete("/heads/{account.text_at("items.0.id")}").status() == 204
+    heads = office.get("/heads")
+    expect heads.text_at("items.1.name") == "gus"
+    expect office.delete("/heads/{heads.text_at("items.1.id")}").status() == 204
 
     // The same name and password now belong to the head of another department.
     _ = post_head(office, "gus", post_department(office, "Camera").int_at("id"))
@@ -368,7 +356,7 @@ test "a department's calls stay when its head is removed, and don't follow that 
     expect post_call(moved.with_header("idempotency-key", "k"), "Bo", first, 0).text_at("name")
       == "Bo"
 
-    _ = post_head(office, "gil", account.int_at("items.0.department_id"))
+    _ = post_head(office, "gil", heads.int_at("items.1.department_id"))
     expect listed(signed_in("gil"), first) == ["07:00 Ada"]
   })
 }
@@ -386,22 +374,6 @@ pub fn call_member(
   head.post("/days/{date}/calls", details.put("offset_minutes", offset).finish())
 }
 
-// Gus is Grip's head, and `ada` and `bo` are its members' ids.
-data Shoot { office: TestClient, gus: TestClient, ada: Text, bo: Text }
-
-fn three_days() -> Shoot {
-  (office, gus) = one_day()
-  for date in [second, third] { expect put_day(office, date).status() == 200 }
-  ada = post_member(gus, "Ada", "Rigger", 600).text_at("id")
-  bo = post_member(gus, "Bo", "Dolly Grip", 720).text_at("id")
-  Shoot { office, gus, ada, bo }
-}
-
-fn second_head(office: TestClient) -> TestClient {
-  _ = post_head(office, "gil", office.get("/heads").int_at("items.0.department_id"))
-  signed_in("gil")
-}
-
 // Returns a call at Quarry as JSON, with these fields too.
 fn call_with(fields: [(Str, Str)], offset: Int = 0) -> Text {
   var call = json.object().put("location", "Quarry").put("offset_minutes", offset)
@@ -411,7 +383,7 @@ fn call_with(fields: [(Str, Str)], offset: Int = 0) -> Text {
 
 test "a member is called once on a day, with their name and role" {
   with_server(() => {
-    Shoot { office, gus, ada, bo } = three_days()
+    Shoot { gus, cam, ada, bo, .. } = new_shoot([first, second, third])
     added = call_member(gus, ada, first, -45)
     expect added.status() == 201 and added.text_at("crew_id") == ada
     expect added.text_at("name") == "Ada" and added.text_at("role") == "Rigger"
@@ -429,7 +401,6 @@ test "a member is called once on a day, with their name and role" {
       == "Driver"
     expect call_member(gus, ada, second).status() == 201
 
-    cam = new_head(office, "cam")
     theirs = call_member(cam, ada, first)
     expect theirs.status() == 404 and theirs.body == call_member(cam, no_such_id, first).body
     expect cam.delete("/crew/{ada}").status() == 404
@@ -440,8 +411,7 @@ test "a member is called once on a day, with their name and role" {
 // No route sends any of these.
 test "the database refuses a member's second call on a day, and a call that isn't like its member" {
   with_server(() => {
-    Shoot { office, gus, ada, .. } = three_days()
-    _ = new_head(office, "cam")
+    Shoot { gus, ada, .. } = new_shoot([first, second, third])
     for date in [first, second] { _ = call_member(gus, ada, date) }
     changes: List<sql.Fragment<Call>> = [
       "date = '2027-03-01'",
@@ -456,7 +426,7 @@ test "the database refuses a member's second call on a day, and a call that isn'
 
 test "a call's other refusals come before already_called" {
   with_server(() => {
-    Shoot { gus, ada, .. } = three_days()
+    Shoot { gus, ada, .. } = new_shoot([first, second, third])
     _ = call_member(gus, ada, first)
     expect call_member(gus, ada, first, -421).text_at("field") == "offset_minutes"
     expect call_member(gus, ada, "2027-03-09").status() == 404
@@ -482,7 +452,7 @@ test "a call's other refusals come before already_called" {
 
 test "a member's calls follow their name but not their role, and stay when they're removed" {
   with_server(() => {
-    Shoot { gus, ada, bo, .. } = three_days()
+    Shoot { gus, ada, bo, .. } = new_shoot([first, second, third])
     path = "/calls/{call_member(gus, ada, first).text_at("id")}"
     _ = call_member(gus, bo, first)
     expect gus.patch("/crew/{ada}", `{"name":"Zed","role":"Key Grip"}`).status() == 200
@@ -505,7 +475,7 @@ test "a member's calls follow their name but not their role, and stay when they'
 
 test "a patch can't name a member's call, or change whose any call is" {
   with_server(() => {
-    Shoot { gus, ada, bo, .. } = three_days()
+    Shoot { gus, ada, bo, .. } = new_shoot([first, second, third])
     members = "/calls/{call_member(gus, ada, first).text_at("id")}"
     by_name = "/calls/{post_call(gus, "Bo", first, 0).text_at("id")}"
     for body in [`{"name":"Ada"}`, `{"name":null}`] {
@@ -526,7 +496,7 @@ test "a patch can't name a member's call, or change whose any call is" {
 
 test "a retry of a member's call gets the first reply, even once they're removed" {
   with_server(() => {
-    Shoot { gus, ada, .. } = three_days()
+    Shoot { gus, ada, .. } = new_shoot([first, second, third])
     retrying = gus.with_header("idempotency-key", "k")
     added = call_member(retrying, ada, first)
     expect call_member(retrying, ada, first).body == added.body
@@ -537,7 +507,7 @@ test "a retry of a member's call gets the first reply, even once they're removed
 
 test "when two heads call one member at once, only one call is made" {
   with_server(() => {
-    Shoot { office, gus, ada, .. } = three_days()
+    Shoot { office, gus, ada, .. } = new_shoot([first, second, third])
     gil = second_head(office)
     replies = at_once(() => call_member(gus, ada, first), () => call_member(gil, ada, first))
     expect statuses(replies).sorted() == [201, 409]
@@ -548,7 +518,7 @@ test "when two heads call one member at once, only one call is made" {
 
 test "a member who's renamed or removed just as they're called leaves a call that agrees" {
   with_server(() => {
-    Shoot { office, gus, ada, .. } = three_days()
+    Shoot { office, gus, ada, .. } = new_shoot([first, second, third])
     (gil, is_removed) = (second_head(office), each(false, true))
     replies = at_once(
       () => call_member(gus, ada, first),
@@ -616,14 +586,12 @@ fn sheet(head: TestClient, date: Str) -> List<Text> {
 
 test "a copy calls the department's members who aren't called yet, and nobody else" {
   with_server(() => {
-    Shoot { office, gus, ada, bo } = three_days()
-    (cam, teacher) = (new_head(office, "cam"), signed_in("teacher"))
+    Shoot { office, teacher, gus, cam, ada, bo, zoe, .. } = new_shoot([first, second, third])
     _ = call_member(gus, ada, first, -45)
     _ = call_member(gus, bo, first, 30)
     _ = post_call(gus, "Cy", first, 0)
     expect call_member(cam, post_member(cam, "Dee").text_at("id"), first).status() == 201
-    expect put_minor_call(teacher, post_minor(teacher, "Zoe").text_at("id"), first, 0).status()
-      == 200
+    expect put_minor_call(teacher, zoe, first, 0).status() == 200
     _ = put_day(office, second, "08:00")
     _ = call_member(gus, bo, second, 0, "Stage 1")
 
@@ -638,7 +606,7 @@ test "a copy calls the department's members who aren't called yet, and nobody el
 
 test "a copy from a later day keeps each call's own role and location, and is the member's" {
   with_server(() => {
-    Shoot { gus, ada, bo, .. } = three_days()
+    Shoot { gus, ada, bo, .. } = new_shoot([first, second, third])
     _ = gus.post("/days/{third}/calls", call_with([("crew_id", ada), ("role", "Driver")]))
     _ = call_member(gus, bo, third, 30, "Beach")
     _ = post_call(gus, "Ada", first, 60)
@@ -652,7 +620,7 @@ test "a copy from a later day keeps each call's own role and location, and is th
 
 test "a refused copy copies nothing" {
   with_server(() => {
-    Shoot { office, gus, ada, bo } = three_days()
+    Shoot { office, gus, ada, bo, .. } = new_shoot([first, second, third])
     _ = call_member(gus, ada, first, -45)
     _ = call_member(gus, bo, first, 30)
     for general_call in ["00:30", "00:44", "99:30"] {
@@ -676,7 +644,7 @@ test "a refused copy copies nothing" {
 
 test "a call that's skipped doesn't have to fit the day" {
   with_server(() => {
-    Shoot { office, gus, ada, bo } = three_days()
+    Shoot { office, gus, ada, bo, .. } = new_shoot([first, second, third])
     _ = call_member(gus, ada, first, -45)
     _ = call_member(gus, bo, first, 30)
     _ = post_call(gus, "Cy", first, -45)
@@ -688,7 +656,7 @@ test "a call that's skipped doesn't have to fit the day" {
 
 test "a removed member's call isn't copied" {
   with_server(() => {
-    Shoot { gus, ada, bo, .. } = three_days()
+    Shoot { gus, ada, bo, .. } = new_shoot([first, second, third])
     for id in [copy ada, bo] { _ = call_member(gus, id, first) }
     expect gus.delete("/crew/{ada}").status() == 204
     expect counts(copy_day(gus, first, second)) == (1, 1)
@@ -698,7 +666,7 @@ test "a removed member's call isn't copied" {
 
 test "a retry of a copy gets the first counts, even if a reply is lost" {
   with_server(() => {
-    Shoot { gus, ada, .. } = three_days()
+    Shoot { gus, ada, .. } = new_shoot([first, second, third])
     _ = call_member(gus, ada, first)
     retrying = gus.with_header("idempotency-key", "k")
     _ = simulate(only: [:lost_reply], () => copy_day(retrying, first, second))
@@ -708,7 +676,7 @@ test "a retry of a copy gets the first counts, even if a reply is lost" {
 
 test "when two heads copy a day at once, each member is copied once" {
   with_server(() => {
-    Shoot { office, gus, ada, bo } = three_days()
+    Shoot { office, gus, ada, bo, .. } = new_shoot([first, second, third])
     for id in [ada, bo] { _ = call_member(gus, id, first) }
     gil = second_head(office)
     replies = at_once(() => copy_day(gus, first, second), () => copy_day(gil, first, second))
@@ -719,7 +687,7 @@ test "when two heads copy a day at once, each member is copied once" {
 
 test "when a member is called just as their day is copied, one of the two makes their call" {
   with_server(() => {
-    Shoot { office, gus, ada, .. } = three_days()
+    Shoot { office, gus, ada, .. } = new_shoot([first, second, third])
     _ = call_member(gus, ada, first)
     gil = second_head(office)
     replies = at_once(() => copy_day(gus, first, second), () => call_member(gil, ada, second, 30))
@@ -746,7 +714,7 @@ fn shorts(head: TestClient, date: Str) -> List<Text> {
 
 test "a late wrap makes a call short, for those who worked that day, and doesn't move it" {
   with_server(() => {
-    Shoot { office, gus, ada, bo } = three_days()
+    Shoot { office, gus, ada, bo, .. } = new_shoot([first, second, third])
     _ = call_member(gus, ada, first)
     path = "/calls/{call_member(gus, ada, second, -45).text_at("id")}"
     _ = call_member(gus, bo, second, -45)
@@ -771,7 +739,7 @@ test "a late wrap makes a call short, for those who worked that day, and doesn't
 
 test "a turnaround starts at the latest finish, which may be a call after the wrap" {
   with_server(() => {
-    Shoot { office, gus, ada, bo } = three_days()
+    Shoot { office, gus, ada, bo, .. } = new_shoot([first, second, third])
     late = call_member(gus, bo, first, 960)
     added = call_member(gus, bo, second)
     expect late.text_at("call_time") == "23:00"
@@ -789,7 +757,7 @@ test "a turnaround starts at the latest finish, which may be a call after the wr
 
 test "a turnaround counts real minutes, and follows a change to the member" {
   with_server(() => {
-    Shoot { office, gus, bo, .. } = three_days()
+    Shoot { office, gus, bo, .. } = new_shoot([first, second, third])
     _ = put_day(office, first, utc_offset: -480)
     _ = put_day(office, second, utc_offset: -420)
     for date in [first, second] { _ = call_member(gus, bo, date) }
@@ -803,7 +771,7 @@ test "a turnaround counts real minutes, and follows a change to the member" {
 
 test "only a member's own calls count, and only while their day is kept" {
   with_server(() => {
-    Shoot { office, gus, ada, .. } = three_days()
+    Shoot { office, gus, ada, .. } = new_shoot([first, second, third])
     _ = put_day(office, second, wrap: "25:30")
     _ = post_call(gus, "Ada", second, 0)
     _ = call_member(gus, post_member(gus, "Ada").text_at("id"), second)
@@ -819,7 +787,7 @@ test "only a member's own calls count, and only while their day is kept" {
 
 test "the longest turnaround reaches twelve days on, in any year" {
   with_server(() => {
-    (office, gus) = one_day()
+    Shoot { office, gus, .. } = new_shoot([first])
     ada = post_member(gus, "Ada", turnaround: 10_080).text_at("id")
     for (worked, called) in [
       ("0001-01-01", "0001-01-13"),
@@ -836,8 +804,7 @@ test "the longest turnaround reaches twelve days on, in any year" {
 
 test "`short` works with the other filters, the order and pages, in the head's department alone" {
   with_server(() => {
-    Shoot { office, gus, ada, bo } = three_days()
-    cam = new_head(office, "cam")
+    Shoot { office, gus, cam, ada, bo, .. } = new_shoot([first, second, third])
     _ = put_day(office, first, wrap: "25:30")
     for (head, id, offset, location) in [
       (copy gus, ada, 30, "Quarry"),

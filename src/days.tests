@@ -2,15 +2,18 @@ import sql { Sql }
 import time
 import server/scenarios { Reply, TestClient, anonymous, checkpoint, move_clock }
 import server/test_db
-import ./crew { post_member }
 import ./crew_calls { call_member, copy_day, post_call }
-import ./departments { new_head }
 import ./main { at_once, run_sql, statuses, with_server, with_upgraded_server }
 import ./minor_calls { put_minor_call }
-import ./minors { post_minor }
+import ./shoot { Shoot, new_shoot }
 import ./sign_in { signed_in }
 
 with scenarios
+
+const with_a_day_off: [Str] = ["2027-03-01", "2027-03-02", "2027-03-04"]
+
+// None of those days has begun.
+const eve = "2027-02-28T09:00:00Z"
 
 pub fn put_day(
   client: TestClient,
@@ -114,7 +117,7 @@ test "a day that's moved into the past just as it's removed is kept with those t
 
 test "a late repeat of a day's times gets the first reply, and saves nothing" {
   with_server(() => {
-    shoot = three_days()
+    shoot = new_shoot(with_a_day_off, now: eve)
     _ = put_minor_call(shoot.teacher, shoot.zoe, "2027-03-02", 60)
     retrying = shoot.office.with_header("idempotency-key", "k")
     planned = put_day(retrying, "2027-03-01")
@@ -138,35 +141,11 @@ pub fn post_move(client: TestClient, from: Str, to: Str) -> Reply {
   client.post("/days/{from}/move", json.object().put("to", to).finish())
 }
 
-// Gus is Grip's head, and Cam is Camera's. `ada` is the id of a member of Grip, whose turnaround is
-// 600, and `zoe` that of a minor, whose rest is 720.
-data Shoot {
-  office: TestClient,
-  teacher: TestClient,
-  gus: TestClient,
-  cam: TestClient,
-  ada: Text,
-  zoe: Text,
-}
-
-// Each day runs from 07:00 to 19:00, and none has begun.
-fn three_days(now: Str = "2027-02-28T09:00:00Z") -> Shoot {
-  set_clock(now)
-  (office, teacher) = (signed_in("office"), signed_in("teacher"))
-  for date in ["2027-03-01", "2027-03-02", "2027-03-04"] {
-    expect put_day(office, date).status() == 200
-  }
-
-  (gus, cam) = (new_head(office, "gus"), new_head(office, "cam"))
-  (ada, zoe) = (post_member(gus, "Ada").text_at("id"), post_minor(teacher, "Zoe").text_at("id"))
-  Shoot { office, teacher, gus, cam, ada, zoe }
-}
-
 fn Shoot.dates(self) -> List<Text> {
   json.decode<List<Day>>(@office.get("/days").json_at("items")).map(day => "{day.date}")
 }
 
-// Returns the replies with Grip's list, Camera's and the teacher's.
+// Returns the replies with Gus's list, Cam's and the teacher's.
 fn Shoot.lists(self, date: Str) -> List<Reply> {
   [
     @gus.get("/days/{date}/calls"),
@@ -192,7 +171,7 @@ fn Shoot.everything(self) -> List<Text> {
 
 test "a moved day takes all of its calls, and leaves none on the old date" {
   with_server(() => {
-    shoot = three_days()
+    shoot = new_shoot(with_a_day_off, now: eve)
     ada = call_member(shoot.gus, shoot.ada, "2027-03-02", -45).text_at("id")
     _ = post_call(shoot.cam, "Cy", "2027-03-02", 30)
     _ = put_minor_call(shoot.teacher, shoot.zoe, "2027-03-02", 60)
@@ -218,7 +197,7 @@ test "a moved day takes all of its calls, and leaves none on the old date" {
 
 test "a refused move gets the first of its refusals, and changes nothing" {
   with_server(() => {
-    shoot = three_days()
+    shoot = new_shoot(with_a_day_off, now: eve)
     _ = call_member(shoot.gus, shoot.ada, "2027-03-02")
     _ = put_minor_call(shoot.teacher, shoot.zoe, "2027-03-02", 0)
     at_first = shoot.everything()
@@ -249,7 +228,7 @@ test "a refused move gets the first of its refusals, and changes nothing" {
 
 test "a moved call is as short as its new date makes it" {
   with_server(() => {
-    Shoot { office, gus, ada, .. } = three_days()
+    Shoot { office, gus, ada, .. } = new_shoot(with_a_day_off, now: eve)
     _ = put_day(office, "2027-03-01", wrap: "25:30")
     _ = call_member(gus, ada, "2027-03-01")
     added = call_member(gus, ada, "2027-03-02", -45)
@@ -266,7 +245,7 @@ test "a moved call is as short as its new date makes it" {
 
 test "a moved day's wrap holds a minor on the day after its new date" {
   with_server(() => {
-    Shoot { office, teacher, zoe, .. } = three_days()
+    Shoot { office, teacher, zoe, .. } = new_shoot(with_a_day_off, now: eve)
     _ = put_day(office, "2027-03-02", wrap: "25:30")
     expect put_minor_call(teacher, zoe, "2027-03-04", 60).text_at("call_time") == "08:00"
     expect post_move(office, "2027-03-02", "2027-03-03").status() == 200
@@ -281,7 +260,7 @@ test "a moved day's wrap holds a minor on the day after its new date" {
 
 test "a day that's moved past another keeps its clock, and its turnarounds start from that one" {
   with_server(() => {
-    Shoot { office, gus, ada, .. } = three_days()
+    Shoot { office, gus, ada, .. } = new_shoot(with_a_day_off, now: eve)
     for date in ["2027-03-01", "2027-03-04"] { _ = call_member(gus, ada, date) }
     _ = put_day(office, "2027-03-04", wrap: "23:00")
     _ = put_day(office, "2027-03-01", utc_offset: 60)
@@ -299,7 +278,7 @@ test "a day that's moved past another keeps its clock, and its turnarounds start
 
 test "yesterday can't be moved while a minor rests, and the reply is the same with no minors" {
   with_server(() => {
-    shoot = three_days()
+    shoot = new_shoot(with_a_day_off, now: eve)
     has_minor = each(true, false)
     if has_minor {
       _ = put_minor_call(shoot.teacher, shoot.zoe, "2027-03-02", 60)
@@ -340,7 +319,7 @@ test "a day can be moved until its general call, and from a week after its wrap"
 
 test "a day can't be moved to where it would have begun, and can be moved back from anywhere else" {
   with_server(() => {
-    shoot = three_days("2027-01-07T12:00:00Z")
+    shoot = new_shoot(with_a_day_off, now: "2027-01-07T12:00:00Z")
     _ = call_member(shoot.gus, shoot.ada, "2027-03-02")
     if each(true, false) {
       _ = put_minor_call(shoot.teacher, shoot.zoe, "2027-03-02", 60)
@@ -380,7 +359,7 @@ test "a date has passed from the day's general call there until a week after its
 
 test "a day may be set on a date that has passed, and a move's other refusals come first" {
   with_server(() => {
-    office = three_days("2027-01-07T12:00:00Z").office
+    office = new_shoot(with_a_day_off, now: "2027-01-07T12:00:00Z").office
     expect put_day(office, "2027-01-05").status() == 200
     expect post_move(office, "2027-03-02", "2027-01-05").text_at("code") == "date_taken"
     expect post_move(office, "2027-01-05", "2027-01-04").text_at("code") == "day_begun"
@@ -391,7 +370,7 @@ test "a day may be set on a date that has passed, and a move's other refusals co
 
 test "a retry of a move gets the first reply, even if one is lost, and moves nothing again" {
   with_server(() => {
-    shoot = three_days()
+    shoot = new_shoot(with_a_day_off, now: eve)
     retrying = shoot.office.with_header("idempotency-key", "k")
     _ = simulate(only: [:lost_reply], () => post_move(retrying, "2027-03-02", "2027-03-08"))
     moved = post_move(retrying, "2027-03-02", "2027-03-08")
@@ -408,7 +387,7 @@ test "a retry of a move gets the first reply, even if one is lost, and moves not
 
 test "a retry of a call gets the first reply after its day has moved, and adds no call" {
   with_server(() => {
-    shoot = three_days()
+    shoot = new_shoot(with_a_day_off, now: eve)
     retrying = shoot.gus.with_header("idempotency-key", "k")
     added = call_member(retrying, shoot.ada, "2027-03-02")
     _ = post_move(shoot.office, "2027-03-02", "2027-03-08")
@@ -421,7 +400,7 @@ test "a retry of a call gets the first reply after its day has moved, and adds n
 
 test "when two days are moved to one date at once, one stays where it is" {
   with_server(() => {
-    shoot = three_days()
+    shoot = new_shoot(with_a_day_off, now: eve)
     _ = call_member(shoot.gus, shoot.ada, "2027-03-01")
     _ = call_member(shoot.gus, shoot.ada, "2027-03-02", 30)
     days = [("2027-03-01", "07:00 Ada"), ("2027-03-02", "07:30 Ada")]
@@ -441,7 +420,7 @@ test "when two days are moved to one date at once, one stays where it is" {
 
 test "a call that's made just as its day is moved goes along, or is refused" {
   with_server(() => {
-    shoot = three_days()
+    shoot = new_shoot(with_a_day_off, now: eve)
     _ = call_member(shoot.gus, shoot.ada, "2027-03-01")
     way = each("member", "copy", "minor")
     replies = at_once(
@@ -471,7 +450,7 @@ test "a call that's made just as its day is moved goes along, or is refused" {
 test "a day is moved or removed, though a head removes one of its calls at that moment" {
   set_time_limit(5m)
   with_server(() => {
-    shoot = three_days()
+    shoot = new_shoot(with_a_day_off, now: eve)
     _ = post_call(shoot.gus, "Bo", "2027-03-02", 0)
     cy = post_call(shoot.gus, "Cy", "2027-03-02", 0).text_at("id")
     (is_move, has_key) = (each(true, false), each(true, false))
@@ -496,7 +475,7 @@ test "a day is moved or removed, though a head removes one of its calls at that 
 
 test "a day that's set on either date just as one is moved comes before the move, or after it" {
   with_server(() => {
-    shoot = three_days()
+    shoot = new_shoot(with_a_day_off, now: eve)
     _ = call_member(shoot.gus, shoot.ada, "2027-03-02")
     date = each("2027-03-02", "2027-03-08")
 

@@ -21,6 +21,13 @@ pub fn new_head(office: TestClient, name: Str) -> TestClient {
   signed_in(name)
 }
 
+// Adds Gil as another head of the first department, and returns him, signed in.
+pub fn second_head(office: TestClient) -> TestClient {
+  id = office.get("/departments").int_at("items.0.id")
+  expect post_head(office, "gil", id).status() == 201
+  signed_in("gil")
+}
+
 test "the office adds a head, who can sign in until they're removed" {
   with_server(() => {
     office = signed_in("office")

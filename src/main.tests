@@ -5,16 +5,17 @@ import server/db { Schema }
 import server/scenarios { Reply }
 import server/test_db
 
-const post_settings: [Str] = [
-  "OFFICE_NAME=office",
-  "OFFICE_PASSWORD=office's password",
-  "TEACHER_NAME=teacher",
-  "TEACHER_PASSWORD=teacher's password",
-]
-
-pub fn with_server(scene: fn()) {
-  test_db.run(main, database.Migrations.steps, settings: post_settings, scene)
+// The settings that give the two posts to these names, with the passwords that `signed_in` uses.
+pub fn settings_for(office: Str, teacher: Str) -> List<Text> {
+  [
+    "OFFICE_NAME={office}",
+    "OFFICE_PASSWORD={office}'s password",
+    "TEACHER_NAME={teacher}",
+    "TEACHER_PASSWORD={teacher}'s password",
+  ]
 }
+
+pub fn with_server(scene: fn()) { run_scene(database.Migrations.steps, [], scene) }
 
 // The builds whose databases the tests upgrade, and how many of database.stet's steps each ran.
 pub table OldBuild  | steps: Size {
@@ -25,8 +26,12 @@ pub table OldBuild  | steps: Size {
 
 // The database starts as that build left it, with these rows.
 pub fn with_upgraded_server(from: OldBuild, rows: [Sql], scene: fn()) {
-  steps = database.Migrations.steps[..from.steps]
-  test_db.run(main, steps, settings: post_settings, inserts: rows, scene)
+  run_scene(database.Migrations.steps[..from.steps], rows, scene)
+}
+
+fn run_scene(steps: [db.Step], rows: [Sql], scene: fn()) {
+  posts = settings_for("office", "teacher")
+  test_db.run(main, steps, settings: posts.map(setting => setting[..]), inserts: rows, scene)
 }
 
 // Writes straight to the scene's database, as no route would.

@@ -1,10 +1,9 @@
 import server/scenarios { Reply, TestClient, move_clock }
 import ./crew_calls { post_call }
 import ./days { post_move, put_day, set_clock }
-import ./departments { new_head }
 import ./main { at_once, run_sql, statuses, with_server }
 import ./minors { post_minor }
-import ./shoot { first, second }
+import ./shoot { Shoot, first, new_shoot, second }
 import ./sign_in { signed_in }
 
 with scenarios
@@ -21,17 +20,9 @@ fn listed(teacher: TestClient, date: Str) -> List<Text> {
   })
 }
 
-// Returns the office, the teacher, and the id of Zoe, who needs 12 hours of rest. Two days each run
-// from 07:00 to 19:00.
-fn two_days() -> (TestClient, TestClient, Text) {
-  (office, teacher) = (signed_in("office"), signed_in("teacher"))
-  for date in [first, second] { expect put_day(office, date).status() == 200 }
-  (office, copy teacher, post_minor(teacher, "Zoe").text_at("id"))
-}
-
 test "the teacher sees every minor on the day, in the order of their calls" {
   with_server(() => {
-    (office, teacher, zoe) = two_days()
+    Shoot { office, teacher, gus, zoe, .. } = new_shoot()
     (milo, kit) =
       (post_minor(teacher, "Milo").text_at("id"), post_minor(teacher, "Kit").text_at("id"))
     expect put_minor_call(teacher, milo, second, 120).text_at("call_time") == "09:00"
@@ -46,7 +37,7 @@ test "the teacher sees every minor on the day, in the order of their calls" {
     expect teacher.delete("/minors/{milo}").status() == 204
     expect listed(teacher, second).is_empty()
 
-    for other in [new_head(office, "gus"), office] {
+    for other in [gus, office] {
       expect other.get("/days/{first}/minors").status() == 403
       expect put_minor_call(other, kit, second, 0).status() == 403
       expect other.delete("/days/{first}/minors/{kit}").status() == 403
@@ -56,7 +47,7 @@ test "the teacher sees every minor on the day, in the order of their calls" {
 
 test "the reply and the list show all of a call's details, as they were last set" {
   with_server(() => {
-    (office, teacher, zoe) = two_days()
+    Shoot { office, teacher, zoe, .. } = new_shoot()
     _ = put_day(office, second, wrap: "25:00")
     _ = put_minor_call(teacher, zoe, second, 0)
     details = `{"role":"Double","location":"Quarry","offset_minutes":1050}`
@@ -73,7 +64,7 @@ test "the reply and the list show all of a call's details, as they were last set
 
 test "minors who are held to the same time are in the order of their names" {
   with_server(() => {
-    (office, teacher, zoe) = two_days()
+    Shoot { office, teacher, zoe, .. } = new_shoot()
     _ = put_minor_call(teacher, zoe, second, 0)
     for (name, offset) in [("Kit", 90), ("Milo", 30), ("Ann", 60), ("Lea", 180), ("Eve", 120)] {
       _ = put_minor_call(teacher, post_minor(teacher, name).text_at("id"), second, offset)
@@ -93,7 +84,7 @@ test "minors who are held to the same time are in the order of their names" {
 
 test "a general call may push a minor's call before 00:00 or past 99:59, and the teacher is warned" {
   with_server(() => {
-    (office, teacher, zoe) = two_days()
+    Shoot { office, teacher, zoe, .. } = new_shoot()
     set_clock("2027-03-01T06:00:00Z")
     expect office.delete("/days/{first}").status() == 204
     _ = put_day(office, second, wrap: "99:59")
@@ -109,7 +100,7 @@ test "a general call may push a minor's call before 00:00 or past 99:59, and the
 
 test "a call during the rest is refused, and changes nothing" {
   with_server(() => {
-    (_, teacher, zoe) = two_days()
+    Shoot { teacher, zoe, .. } = new_shoot()
     expect put_minor_call(teacher, zoe, second, 0).status() == 200
     refused = put_minor_call(teacher, zoe, second, -1)
     expect refused.status() == 409 and refused.text_at("code") == "still_resting"
@@ -122,7 +113,7 @@ test "a call during the rest is refused, and changes nothing" {
 
 test "a late wrap holds a call, and correcting the wrap lets it go" {
   with_server(() => {
-    (office, teacher, zoe) = two_days()
+    Shoot { office, teacher, zoe, .. } = new_shoot()
     _ = put_minor_call(teacher, zoe, second, 60)
     _ = put_minor_call(teacher, post_minor(teacher, "Milo", 10 * 60).text_at("id"), second, 300)
     expect put_day(office, first, wrap: "25:30").status() == 200
@@ -139,7 +130,7 @@ test "a late wrap holds a call, and correcting the wrap lets it go" {
 
 test "so does an earlier general call, a clock change, a longer rest or a day that's added before" {
   with_server(() => {
-    (office, teacher, zoe) = two_days()
+    Shoot { office, teacher, zoe, .. } = new_shoot()
     _ = put_minor_call(teacher, zoe, second, 0)
     expect put_day(office, second, "05:00").status() == 200
     expect listed(teacher, second) == ["07:00 Zoe, held"]
@@ -186,8 +177,7 @@ test "a wrap counts from as far back as any can reach, which is 12 days" {
 
 test "a rest holds at each end of the calendar" {
   with_server(() => {
-    (office, teacher) = (signed_in("office"), signed_in("teacher"))
-    zoe = post_minor(teacher, "Zoe").text_at("id")
+    Shoot { office, teacher, zoe, .. } = new_shoot([])
     expect put_day(office, "0000-12-31").status() == 400  // Postgres has no year 0.
     for (before, date) in [("0001-01-01", "0001-01-02"), ("9999-12-30", "9999-12-31")] {
       expect put_day(office, before, wrap: "23:00").text_at("date") == before
@@ -199,8 +189,7 @@ test "a rest holds at each end of the calendar" {
 
 test "the latest wrap of several earlier days decides, and the day's own and later ones don't" {
   with_server(() => {
-    (office, teacher) = (signed_in("office"), signed_in("teacher"))
-    zoe = post_minor(teacher, "Zoe").text_at("id")
+    Shoot { office, teacher, zoe, .. } = new_shoot([])
     for date in ["2027-03-03", "2027-03-05", "2027-03-01", "2027-03-04", "2027-03-02"] {
       _ = put_day(office, date)
     }
@@ -216,7 +205,7 @@ test "the latest wrap of several earlier days decides, and the day's own and lat
 
 test "a removed day takes its minors' calls with it, and its wrap stops counting" {
   with_server(() => {
-    (office, teacher, zoe) = two_days()
+    Shoot { office, teacher, zoe, .. } = new_shoot()
     for date in [first, second] { _ = put_minor_call(teacher, zoe, date, 0) }
     _ = put_day(office, "2027-02-28", wrap: "44:00")
     _ = put_day(office, first, wrap: "25:30")
@@ -259,7 +248,7 @@ test "yesterday can't be removed while a minor rests, and the reply is the same 
 
 test "a repeat of a call shows it held if the wrap has run late since" {
   with_server(() => {
-    (office, teacher, zoe) = two_days()
+    Shoot { office, teacher, zoe, .. } = new_shoot()
     retrying = teacher.with_header("idempotency-key", "k")
     expect put_minor_call(retrying, zoe, second, 0).text_at("call_time") == "07:00"
     _ = put_day(office, first, wrap: "22:00")
@@ -270,7 +259,7 @@ test "a repeat of a call shows it held if the wrap has run late since" {
 
 test "a repeat of a call gets already_done once its minor is removed, or its day has left that date" {
   with_server(() => {
-    (office, teacher, zoe) = two_days()
+    Shoot { office, teacher, zoe, .. } = new_shoot()
     retrying = teacher.with_header("idempotency-key", "k")
     _ = put_minor_call(retrying, zoe, second, 0)
     _ = put_minor_call(teacher, post_minor(teacher, "Kit").text_at("id"), second, 0)
@@ -289,7 +278,7 @@ test "a repeat of a call gets already_done once its minor is removed, or its day
 
 test "a call's key is for one request, and a refusal doesn't use it up" {
   with_server(() => {
-    (office, teacher, zoe) = two_days()
+    Shoot { office, teacher, zoe, .. } = new_shoot()
     retrying = teacher.with_header("idempotency-key", "k")
     expect put_minor_call(retrying, zoe, second, -60).text_at("code") == "still_resting"
     _ = put_day(office, first, wrap: "18:00")
@@ -305,7 +294,7 @@ test "a call's key is for one request, and a refusal doesn't use it up" {
 
 test "a retry of a call finds it saved, even if a reply is lost" {
   with_server(() => {
-    (_, teacher, zoe) = two_days()
+    Shoot { teacher, zoe, .. } = new_shoot()
     retrying = teacher.with_header("idempotency-key", "k")
     _ = simulate(only: [:lost_reply], () => put_minor_call(retrying, zoe, second, 60))
     expect put_minor_call(retrying, zoe, second, 60).text_at("call_time") == "08:00"
@@ -315,7 +304,7 @@ test "a retry of a call finds it saved, even if a reply is lost" {
 
 test "a late repeat of a call saves nothing, and shows the call as it now stands" {
   with_server(() => {
-    (office, teacher, zoe) = two_days()
+    Shoot { office, teacher, zoe, .. } = new_shoot()
     retrying = teacher.with_header("idempotency-key", "k")
     expect put_minor_call(retrying, zoe, second, 60).text_at("call_time") == "08:00"
     expect put_minor_call(teacher, zoe, second, 180).status() == 200
@@ -339,7 +328,7 @@ test "a late repeat of a call saves nothing, and shows the call as it now stands
 
 test "a minor whose rest outlasts the day is still listed, first, with no time" {
   with_server(() => {
-    (_, teacher, zoe) = two_days()
+    Shoot { teacher, zoe, .. } = new_shoot()
     _ = put_minor_call(teacher, zoe, second, 60)
     _ = put_minor_call(teacher, post_minor(teacher, "Milo").text_at("id"), second, 0)
     _ = teacher.patch("/minors/{zoe}", `{"rest_minutes":10080}`)
@@ -350,7 +339,7 @@ test "a minor whose rest outlasts the day is still listed, first, with no time" 
 
 test "a minor may be called at the wrap and no later, though crew may be" {
   with_server(() => {
-    (office, teacher, zoe) = two_days()
+    Shoot { teacher, gus, zoe, .. } = new_shoot()
     expect put_minor_call(teacher, zoe, first, 720).text_at("call_time") == "19:00"
     for offset in [721, 960] {
       refused = put_minor_call(teacher, zoe, first, offset)
@@ -359,26 +348,26 @@ test "a minor may be called at the wrap and no later, though crew may be" {
     }
 
     expect put_minor_call(teacher, zoe, second, 0).text_at("call_time") == "07:00"
-    crew = post_call(new_head(office, "gus"), "Ada", first, 960)
+    crew = post_call(gus, "Ada", first, 960)
     expect crew.status() == 201 and crew.text_at("call_time") == "23:00"
   })
 }
 
-// As `two_days`, but Zoe and Max are called at 08:00, and then the day before wraps at that time.
-// So her rest ends at 20:00, which is after the wrap, and his at 18:00.
-fn after_a_night_shoot() -> (TestClient, TestClient, Text) {
-  (office, teacher, zoe) = two_days()
-  for id in [copy zoe, post_minor(teacher, "Max", 600).text_at("id")] {
-    expect put_minor_call(teacher, id, second, 60).status() == 200
+// Calls Zoe and Max at 08:00 on the second day, and then has the first wrap at that time. So her
+// rest ends at 20:00, which is after the second day's wrap, and his at 18:00.
+fn after_a_night_shoot() -> Shoot {
+  shoot = new_shoot()
+  for id in [copy shoot.zoe, post_minor(shoot.teacher, "Max", 600).text_at("id")] {
+    expect put_minor_call(shoot.teacher, id, second, 60).status() == 200
   }
 
-  expect put_day(office, first, "20:00", "32:00").status() == 200
-  (office, teacher, zoe)
+  expect put_day(shoot.office, first, "20:00", "32:00").status() == 200
+  shoot
 }
 
 test "a call that's held past the wrap has no time, until the wrap allows one" {
   with_server(() => {
-    (office, teacher, _) = after_a_night_shoot()
+    Shoot { office, teacher, .. } = after_a_night_shoot()
     expect listed(teacher, second) == ["no call Zoe, held", "18:00 Max, held"]
     sheet = teacher.get("/days/{second}/minors")
     expect sheet.json_at("items.0").ends_with(
@@ -394,7 +383,7 @@ test "a call that's held past the wrap has no time, until the wrap allows one" {
 
 test "a call in the rest is refused as that first, and is offered no offset past the wrap" {
   with_server(() => {
-    (office, teacher, zoe) = after_a_night_shoot()
+    Shoot { office, teacher, zoe, .. } = after_a_night_shoot()
     for offset in [60, 750, 779] {
       refused = put_minor_call(teacher, zoe, second, offset)
       expect refused.status() == 409 and refused.text_at("code") == "still_resting"
@@ -415,7 +404,7 @@ test "a call in the rest is refused as that first, and is offered no offset past
 
 test "an earlier wrap leaves a planned call with no time, until it's put back" {
   with_server(() => {
-    (office, teacher, zoe) = two_days()
+    Shoot { office, teacher, zoe, .. } = new_shoot()
     expect put_minor_call(teacher, zoe, first, 600).text_at("call_time") == "17:00"
     expect put_day(office, first, wrap: "16:59").status() == 200
     expect listed(teacher, first) == ["no call Zoe, held"]
@@ -426,7 +415,7 @@ test "an earlier wrap leaves a planned call with no time, until it's put back" {
 
 test "a call that's already stored after the wrap has no time" {
   with_server(() => {
-    (office, teacher, zoe) = two_days()
+    Shoot { office, teacher, zoe, .. } = new_shoot()
     _ = put_minor_call(teacher, zoe, second, 0)
     run_sql("update minor_call set planned_offset_minutes = 960")
     expect listed(teacher, second) == ["no call Zoe, held"]
@@ -437,7 +426,7 @@ test "a call that's already stored after the wrap has no time" {
 
 test "a call that's set just as the wrap runs late is refused or held" {
   with_server(() => {
-    (office, teacher, zoe) = two_days()
+    Shoot { office, teacher, zoe, .. } = new_shoot()
     replies = at_once(
       () => put_minor_call(teacher, zoe, second, 0),
       () => put_day(office, first, wrap: "22:00"),
@@ -450,7 +439,7 @@ test "a call that's set just as the wrap runs late is refused or held" {
 
 test "a call that's set just as the day wraps early is refused or has no time" {
   with_server(() => {
-    (office, teacher, zoe) = two_days()
+    Shoot { office, teacher, zoe, .. } = new_shoot()
     replies = at_once(
       () => put_minor_call(teacher, zoe, second, 600),
       () => put_day(office, second, wrap: "16:59"),

@@ -4,7 +4,7 @@ import server/test_db
 import ./crew_calls { post_call }
 import ./days { put_day }
 import ./departments { new_head, post_department }
-import ./main { run_sql, with_server }
+import ./main { run_sql, settings_for, with_server }
 import ./sign_in { signed_in }
 
 with scenarios
@@ -63,13 +63,7 @@ test "the office can't remove the teacher, and the teacher is neither the office
 test "the office's permission doesn't cover the teacher's account, whoever holds either post" {
   with_server(() => {
     (office_name, teacher_name) = (each("office", "relief"), each("teacher", "tutor"))
-    start([
-      "OFFICE_NAME={office_name}",
-      "OFFICE_PASSWORD={office_name}'s password",
-      "TEACHER_NAME={teacher_name}",
-      "TEACHER_PASSWORD={teacher_name}'s password",
-    ])
-
+    start(settings_for(office_name, teacher_name))
     (office, teacher) = (signed_in(office_name), signed_in(teacher_name))
     _ = post_department(office, "Grip")
     run_sql("""

@@ -6,7 +6,7 @@ import server/scenarios { TestClient, move_clock }
 import ./crew { post_member }
 import ./crew_calls { call_member, copy_day, post_call }
 import ./days { post_move, put_day, set_clock }
-import ./departments { new_head, post_head }
+import ./departments { new_head, second_head }
 import ./main { with_server }
 import ./minor_calls { put_minor_call }
 import ./minors { post_minor }
@@ -496,8 +496,7 @@ fn Shoot.expect_calls_a_rest_apart(self) {
 fn busy_shoot() -> Shoot {
   office = signed_in("office")
   gus = new_head(office, "gus")
-  _ = post_head(office, "gil", office.get("/heads").int_at("items.0.department_id"))
-  heads: List<TestClient> = [gus, signed_in("gil"), new_head(office, "cam")]
+  heads: List<TestClient> = [gus, second_head(office), new_head(office, "cam")]
   var shoot = Shoot { office, teacher: signed_in("teacher"), heads }
   for minor in Minor.all { shoot.take_step(:replace_minor(minor)) }
   for member in Member.all { shoot.take_step(:replace_member(member)) }

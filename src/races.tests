@@ -1,14 +1,11 @@
 // Races each of the office's changes to a day with each change to that day's calls. Either order
 // allows the office's, so nothing may refuse it.
 import server/scenarios
-import ./crew { post_member }
 import ./crew_calls { call_member, copy_day, post_call }
 import ./days { post_move, put_day }
-import ./departments { new_head }
 import ./main { at_once, with_server }
 import ./minor_calls { put_minor_call }
-import ./minors { post_minor }
-import ./sign_in { signed_in }
+import ./shoot { Shoot, first, new_shoot, second }
 
 with scenarios
 
@@ -39,19 +36,14 @@ table takes_away(change: DayChange, need: Need) -> Bool {
   _       | _             => false
 }
 
-const date = "2027-03-02"
-
 test "no change to a call makes the office's change to its day fail, or fails itself" {
   set_time_limit(5m)
   with_server(() => {
-    (office, teacher) = (signed_in("office"), signed_in("teacher"))
-    for day in ["2027-03-01", date] { _ = put_day(office, day) }
-    gus = new_head(office, "gus")
-    (ada, zoe) = (post_member(gus, "Ada").text_at("id"), post_minor(teacher, "Zoe").text_at("id"))
-    call = call_member(gus, ada, date).text_at("id")
-    _ = post_call(gus, "Bo", date, 0)
-    _ = call_member(gus, post_member(gus, "Cy").text_at("id"), "2027-03-01")
-    _ = put_minor_call(teacher, zoe, date, 60)
+    Shoot { office, teacher, gus, ada, bo, zoe, .. } = new_shoot()
+    call = call_member(gus, ada, second).text_at("id")
+    _ = post_call(gus, "Cy", second, 0)
+    _ = call_member(gus, bo, first)
+    _ = put_minor_call(teacher, zoe, second, 60)
 
     // A key makes the office's transaction longer, which gives the other more chances to cut in.
     keyed = office.with_header("idempotency-key", "k")
@@ -59,21 +51,21 @@ test "no change to a call makes the office's change to its day fail, or fails it
     replies = at_once(
       () => {
         match day_change {
-          :move => post_move(keyed, date, "2027-03-08")
-          :remove => keyed.delete("/days/{date}")
-          :set_times => put_day(keyed, date, "07:30")
+          :move => post_move(keyed, second, "2027-03-08")
+          :remove => keyed.delete("/days/{second}")
+          :set_times => put_day(keyed, second, "07:30")
         }
       },
       () => {
         match call_change {
-          :add_call => post_call(gus, "Dee", date, 0)
-          :copy_calls => copy_day(gus, "2027-03-01", date)
+          :add_call => post_call(gus, "Dee", second, 0)
+          :copy_calls => copy_day(gus, first, second)
           :change_call => gus.patch("/calls/{call}", `{"offset_minutes":30}`)
           :remove_call => gus.delete("/calls/{call}")
           :rename_member => gus.patch("/crew/{ada}", `{"name":"Ava"}`)
           :remove_member => gus.delete("/crew/{ada}")
-          :call_minor => put_minor_call(teacher, zoe, date, 90)
-          :cancel_minor => teacher.delete("/days/{date}/minors/{zoe}")
+          :call_minor => put_minor_call(teacher, zoe, second, 90)
+          :cancel_minor => teacher.delete("/days/{second}/minors/{zoe}")
           :remove_minor => teacher.delete("/minors/{zoe}")
         }
       },

@@ -5,12 +5,12 @@ import server/scenarios { Reply, TestClient, served_routes }
 import server/test_db
 import ./crew { post_member }
 import ./crew_calls { call_member, copy_day, post_call }
-import ./days { post_move, put_day, set_clock }
-import ./departments { new_head, post_department }
+import ./days { post_move, put_day }
+import ./departments { post_department }
 import ./main { with_server }
 import ./minor_calls { put_minor_call }
 import ./minors { post_minor }
-import ./sign_in { signed_in }
+import ./shoot { Shoot, first, new_shoot, second }
 
 with scenarios
 
@@ -47,53 +47,30 @@ type Variation = Int where 0 <= it <= 2
 data Write { route: Route, n: Variation }
 type Writes = List<Write> where it.size <= 10
 
-// `ada`, `call` and `zoe` are the ids of a member, a call by name and a minor.
-data Shoot {
-  office: TestClient,
-  teacher: TestClient,
-  gus: TestClient,
-  ada: Text,
-  call: Text,
-  zoe: Text,
-}
-
-const date = "2027-03-02"
-
-fn new_shoot() -> Shoot {
-  set_clock("2027-01-07T12:00:00Z")
-  (office, teacher) = (signed_in("office"), signed_in("teacher"))
-  for day in ["2027-03-01", date] { _ = put_day(office, day) }
-  gus = new_head(office, "gus")
-  (ada, zoe) = (post_member(gus, "Ada").text_at("id"), post_minor(teacher, "Zoe").text_at("id"))
-  _ = call_member(gus, ada, "2027-03-01")
-  _ = put_minor_call(teacher, zoe, date, 0)
-  call = post_call(gus, "Bo", date, 0).text_at("id")
-  Shoot { office, teacher, gus, ada, call, zoe }
-}
-
-fn Shoot.send(self, write: Write, key: Str) -> Reply {
+// `call` is the id of a call by name.
+fn Shoot.send(self, call: Str, write: Write, key: Str) -> Reply {
   office = @office.with_header("idempotency-key", key)
   teacher = @teacher.with_header("idempotency-key", key)
   gus = @gus.with_header("idempotency-key", key)
   n = write.n
   renamed = json.object().put("name", "Name {n}").finish()
   match write.route {
-    :set_day => put_day(office, date, wrap: "2{n}:00")
+    :set_day => put_day(office, second, wrap: "2{n}:00")
     :add_department => post_department(office, "Unit {n}")
     :add_member => post_member(gus, "Cy")
     :change_member => gus.patch("/crew/{@ada}", renamed)
-    :add_call => post_call(gus, "Dee", date, n)
-    :change_call => gus.patch("/calls/{@call}", renamed)
-    :copy_calls => copy_day(gus, "2027-03-01", date)
+    :add_call => post_call(gus, "Dee", second, n)
+    :change_call => gus.patch("/calls/{call}", renamed)
+    :copy_calls => copy_day(gus, first, second)
     :add_minor => post_minor(teacher, "Kit")
     :change_minor => teacher.patch("/minors/{@zoe}", renamed)
-    :call_minor => put_minor_call(teacher, @zoe, date, n)
-    :cancel_minor => teacher.delete("/days/{date}/minors/{@zoe}")
-    :remove_call => gus.delete("/calls/{@call}")
+    :call_minor => put_minor_call(teacher, @zoe, second, n)
+    :cancel_minor => teacher.delete("/days/{second}/minors/{@zoe}")
+    :remove_call => gus.delete("/calls/{call}")
     :remove_member => gus.delete("/crew/{@ada}")
     :remove_minor => teacher.delete("/minors/{@zoe}")
-    :move_day => post_move(office, date, "2027-03-1{n}")
-    :remove_day => office.delete("/days/{date}")
+    :move_day => post_move(office, second, "2027-03-1{n}")
+    :remove_day => office.delete("/days/{second}")
   }
 }
 
@@ -108,15 +85,20 @@ fn stored_rows() -> List<List<Text?>> {
 }
 
 // Returns how many of the writes were accepted. One that's refused doesn't use up its key.
-fn expect_repeats_save_nothing(shoot: Shoot, writes: [Write]) -> Int {
+fn expect_repeats_save_nothing(writes: [Write]) -> Int {
+  shoot = new_shoot(now: "2027-01-07T12:00:00Z")
+  _ = call_member(shoot.gus, shoot.ada, first)
+  _ = put_minor_call(shoot.teacher, shoot.zoe, second, 0)
+  call = post_call(shoot.gus, "Bo", second, 0).text_at("id")
+
   var accepted = List<Int>()
   for at, write in writes {
-    if shoot.send(write, "{at}").status() < 300 { accepted.push(at) }
+    if shoot.send(call, write, "{at}").status() < 300 { accepted.push(at) }
   }
 
   rows = stored_rows()
   for at in accepted {
-    repeated = shoot.send(writes[at], "{at}")
+    repeated = shoot.send(call, writes[at], "{at}")
     expect repeated.status() < 300 or repeated.text_at("code") == "already_done"
     expect stored_rows() == rows
   }
@@ -126,7 +108,7 @@ fn expect_repeats_save_nothing(shoot: Shoot, writes: [Write]) -> Int {
 
 test "no repeat saves anything, whichever writes came after it" (writes: Writes) {
   set_time_limit(5m)
-  with_server(() => { _ = expect_repeats_save_nothing(new_shoot(), writes) })
+  with_server(() => { _ = expect_repeats_save_nothing(writes) })
 }
 
 test "every route that writes is tried, and then has its day and its minor's call set again" {
@@ -144,6 +126,6 @@ test "every route that writes is tried, and then has its day and its minor's cal
       Write { route: :set_day, n: 2 },
       Write { route: :call_minor, n: 2 },
     ]
-    expect expect_repeats_save_nothing(new_shoot(), writes) >= 2
+    expect expect_repeats_save_nothing(writes) >= 2
   })
 }

@@ -3,10 +3,8 @@
 import json { Json }
 import server/scenarios { TestClient }
 import ./crew_calls { post_call }
-import ./days { put_day }
-import ./departments { new_head }
 import ./main { with_server }
-import ./sign_in { signed_in }
+import ./shoot { first, new_shoot }
 
 with scenarios
 
@@ -65,7 +63,7 @@ fn expect_found(head: TestClient, calls: [Call], part: [Typed]) {
       or has_in_a_row(call.location, part)
   })
 
-  reply = head.get("/days/2027-03-01/calls?limit=200&search={spelled(part).percent_encode()}")
+  reply = head.get("/days/{first}/calls?limit=200&search={spelled(part).percent_encode()}")
   expect reply.int_at("total") == matches.size
   expect json.decode<List<Shown>>(reply.json_at("items")) == matches.map(call => Shown {
     name: spelled(call.name),
@@ -76,18 +74,9 @@ fn expect_found(head: TestClient, calls: [Call], part: [Typed]) {
 
 // Returns a head who has made these calls, a minute apart.
 fn head_with(calls: [Call]) -> TestClient {
-  office = signed_in("office")
-  _ = put_day(office, "2027-03-01")
-  gus = new_head(office, "gus")
+  gus = new_shoot().gus
   for at, call in calls {
-    _ = post_call(
-      gus,
-      spelled(call.name),
-      "2027-03-01",
-      at,
-      spelled(call.role),
-      spelled(call.location),
-    )
+    _ = post_call(gus, spelled(call.name), first, at, spelled(call.role), spelled(call.location))
   }
 
   gus

@@ -7,7 +7,7 @@ import server/scenarios {
 }
 import ./days { put_day }
 import ./departments { new_head }
-import ./main { with_server, with_upgraded_server }
+import ./main { settings_for, with_server, with_upgraded_server }
 
 with scenarios
 
@@ -36,15 +36,6 @@ test "a new name in the settings takes the post, and the last holder's account e
     expect try_password("office", "office's password").status() == 401
     expect put_day(signed_in("relief"), "2027-03-01").status() == 200
   })
-}
-
-fn settings_for(office: Str, teacher: Str) -> List<Text> {
-  [
-    "OFFICE_NAME={office}",
-    "OFFICE_PASSWORD={office}'s password",
-    "TEACHER_NAME={teacher}",
-    "TEACHER_PASSWORD={teacher}'s password",
-  ]
 }
 
 test "a start that's refused leaves both accounts, and its names can be used once it's mended" {
