@@ -830,3 +830,52 @@ test "`short` works with the other filters, the order and pages, in the head's d
     expect listed(cam, second, "short=false").is_empty()
   })
 }
+
+// Follows the pages of a list of two calls, one at a time, and says how short each is.
+fn two_pages(head: TestClient, query: Str) -> List<Text> {
+  path = "/days/{second}/calls?limit=1&{query}"
+  page = head.get(path)
+  last = head.get("{path}&after={page.text_at("next")}")
+  expect page.int_at("total") == 2 and last.int_at("total") == 2 and last.json_at("next") == "null"
+  [page, last].map(it => {
+    "{it.text_at("items.0.call_time")} {it.text_at("items.0.name")} {it.json_at("items.0.short_by_minutes")}"
+  })
+}
+
+test "a search, `short`, a role, a location, the order and pages all work together" {
+  with_server(() => {
+    Shoot { office, gus, .. } = new_shoot()
+    _ = put_day(office, first, wrap: "25:30")
+    for (name, offset, location) in [
+      ("Émile", 0, "Quarry"),
+      ("Emile", 0, "Quarry"),
+      ("Émilie", 30, "Quarry"),
+      ("Émil", 300, "Quarry"),
+      ("Émilien", 0, "Beach"),
+    ] {
+      id = post_member(gus, name).text_at("id")
+      for date in [first, second] { _ = call_member(gus, id, date, offset, location) }
+    }
+
+    _ = post_call(gus, "Émile", second, 15, "Rigger", "Quarry")
+    query = "search={"émil".percent_encode()}&role=Rigger&location=Quarry&sort=-call_time"
+    expect two_pages(gus, "{query}&short=true") == ["07:30 Émilie 240", "07:00 Émile 270"]
+    expect two_pages(gus, "{query}&short=false") == ["12:00 Émil 0", "07:15 Émile null"]
+  })
+}
+
+test "a list's bad filter or limit is refused before a missing day, and its bad order or page after" {
+  with_server(() => {
+    gus = new_shoot().gus
+    too_long = "search={"a".repeat(201)}"
+    for query in ["search=%20", too_long[..], "short=maybe", "limit=0", "limit=201"] {
+      expect gus.get("/days/{second}/calls?{query}").status() == 400
+      expect gus.get("/days/2027-03-08/calls?{query}").status() == 400
+    }
+
+    for query in ["sort=name", "after=x"] {
+      expect gus.get("/days/{second}/calls?{query}").status() == 400
+      expect gus.get("/days/2027-03-08/calls?{query}").status() == 404
+    }
+  })
+}

@@ -6,8 +6,8 @@ import server/test_db
 import ./crew { post_member }
 import ./crew_calls { call_member, copy_day, post_call }
 import ./days { post_move, put_day }
-import ./departments { post_department }
-import ./main { with_server }
+import ./departments { post_department, post_head, second_head }
+import ./main { statuses, with_server }
 import ./minor_calls { put_minor_call }
 import ./minors { post_minor }
 import ./shoot { Shoot, first, new_shoot, second }
@@ -127,5 +127,87 @@ test "every route that writes is tried, and then has its day and its minor's cal
       Write { route: :call_minor, n: 2 },
     ]
     expect expect_repeats_save_nothing(writes) >= 2
+  })
+}
+
+// ## What a repeat gets
+
+test "a repeat gets already_done once its call, member or minor is removed, and brings none back" {
+  with_server(() => {
+    Shoot { teacher, gus, .. } = new_shoot()
+    retrying = gus.with_header("idempotency-key", "call")
+    call = post_call(retrying, "Cy", second, 0).text_at("id")
+    expect gus.delete("/calls/{call}").status() == 204
+    expect is_already_done(post_call(retrying, "Cy", second, 0))
+    expect gus.get("/days/{second}/calls").int_at("total") == 0
+
+    hiring = gus.with_header("idempotency-key", "member")
+    expect gus.delete("/crew/{post_member(hiring, "Dee").text_at("id")}").status() == 204
+    expect is_already_done(post_member(hiring, "Dee"))
+    expect not gus.get("/crew").contains("Dee")
+
+    enrolling = teacher.with_header("idempotency-key", "minor")
+    expect teacher.delete("/minors/{post_minor(enrolling, "Kit").text_at("id")}").status() == 204
+    expect is_already_done(post_minor(enrolling, "Kit"))
+    expect not teacher.get("/minors").contains("Kit")
+  })
+}
+
+fn is_already_done(reply: Reply) -> Bool {
+  reply.status() == 409 and reply.text_at("code") == "already_done"
+}
+
+test "two heads who use the same key each make their own call, and get that one again" {
+  with_server(() => {
+    Shoot { office, gus, .. } = new_shoot()
+    heads = [copy gus, second_head(office)].map(head => head.with_header("idempotency-key", "k"))
+    added = heads.map(head => post_call(head, "Cy", second, 0))
+    expect statuses(added) == [201, 201] and added[0].text_at("id") != added[1].text_at("id")
+    for at, head in heads {
+      expect post_call(head, "Cy", second, 0).body == added[at].body
+    }
+
+    expect gus.get("/days/{second}/calls").int_at("total") == 2
+  })
+}
+
+test "a repeat of a minor's call shows whichever call they now have on that date" {
+  with_server(() => {
+    Shoot { office, teacher, zoe, .. } = new_shoot(now: "2027-01-07T12:00:00Z")
+    retrying = teacher.with_header("idempotency-key", "k")
+    expect put_minor_call(retrying, zoe, second, 60).status() == 200
+
+    expect post_move(office, second, "2027-03-08").status() == 200
+    expect is_already_done(put_minor_call(retrying, zoe, second, 60))
+    expect post_move(office, "2027-03-08", second).status() == 200
+    expect put_minor_call(retrying, zoe, second, 60).text_at("call_time") == "08:00"
+
+    _ = put_day(office, second, wrap: "07:30")
+    held = put_minor_call(retrying, zoe, second, 60)
+    expect held.status() == 200 and held.json_at("is_held") == "true"
+    expect held.json_at("call_time") == "null"
+
+    _ = put_day(office, second)
+    path = "/days/{second}/minors/{zoe}"
+    expect teacher.delete(path).status() == 204
+    _ = teacher.put(path, `{"role":"Double","location":"Quarry","offset_minutes":180}`)
+    replaced = put_minor_call(retrying, zoe, second, 60)
+    expect replaced.status() == 200 and replaced.text_at("role") == "Double"
+    expect replaced.text_at("call_time") == "10:00"
+  })
+}
+
+test "a new head's key is ignored, so a repeat adds them again once they're removed" {
+  with_server(() => {
+    office = new_shoot().office
+    retrying = office.with_header("idempotency-key", "k")
+    department = office.get("/departments").int_at("items.0.id")
+    added = post_head(retrying, "hal", department)
+    taken = post_head(retrying, "hal", department)
+    expect added.status() == 201 and taken.status() == 409 and taken.text_at("code") == "taken"
+
+    expect office.delete("/heads/{added.text_at("id")}").status() == 204
+    again = post_head(retrying, "hal", department)
+    expect again.status() == 201 and again.text_at("id") != added.text_at("id")
   })
 }

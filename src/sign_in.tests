@@ -113,6 +113,21 @@ test "a name that held a post under an earlier build can't hold one again" {
   })
 }
 
+test "a former holder's name counts as new if a letter outside ASCII is in another case" {
+  with_server(() => {
+    for name in ["ÉMILE", "tutor"] {
+      start(settings_for("office", name))
+      expect program_is_running()
+    }
+
+    since = checkpoint()
+    start(settings_for("office", "Émile"))
+    expect not program_is_running() and since.exit_codes().last() == some(2)
+    start(settings_for("office", "émile"))
+    expect signed_in("émile").get("/minors").status() == 200
+  })
+}
+
 test "a session outlasts a restart, and ends at a logout" {
   with_server(() => {
     office = signed_in("office")
