@@ -7,8 +7,9 @@ import server/request_search
 import server/scenarios { anonymous, checkpoint, fill_in_path, served_routes, set_peer }
 import server/test_db
 import server/two_worlds
+import ./copies { copy_day }
 import ./crew { post_member }
-import ./crew_calls { call_member, copy_day, post_call }
+import ./crew_calls { call_member, post_call }
 import ./days { post_move, put_day, set_clock }
 import ./departments { new_head, post_department }
 import ./main { with_server }

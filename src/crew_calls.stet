@@ -16,12 +16,13 @@ import ./call_time { CallTime, Offset }
 import ./crew
 import ./day { Day }
 import ./days
+import ./earlier_calls
 import ./label { Label }
 import ./phrase { Phrase }
 import ./turnaround { Worked }
 
 // For one department on one day.
-const max_calls = 10_000
+pub const max_calls = 10_000
 
 pub fn add_routes(edit router: http.Router<Text>) {
   // That's the usual limit, but naming it lets more than two long searches run on a core at once.
@@ -30,7 +31,6 @@ pub fn add_routes(edit router: http.Router<Text>) {
   })
 
   router.change("POST /days/:date/calls", add_call)
-  router.change("POST /days/:date/calls/copy", copy_calls)
   router.query("GET /calls/:id", show_call)
   router.change("PATCH /calls/:id", change_call)
   router.change("DELETE /calls/:id", remove_call)
@@ -42,7 +42,7 @@ data Details is Json, Row { name: Label, role: Label, location: Label, offset_mi
 // `crew_id` is none for a call by name.
 data Call is Row { id: Id<CrewCalls>, date: Date, crew_id: Id<CrewMembers>?, details: Details }
 
-data CallView {
+pub data CallView {
   id: Id<CrewCalls>,
   date: Date,
   crew_id: Id<CrewMembers>?,
@@ -54,10 +54,10 @@ data CallView {
   short_by_minutes: Int?,
 }
 
-CallView is Json { writes_null = true }
+pub CallView is Json { writes_null = true }
 
 // A call outlasts its member, so a repeat still gets the first reply once they're removed.
-CallView is row_ids.Searchable { skip crew_id }
+pub CallView is row_ids.Searchable { skip crew_id }
 
 fn Call.view(self, day: Day, ends: turnaround.Ends) -> CallView {
   // Both come from the database, so this is checked on every call.
@@ -98,7 +98,7 @@ spec fn is_timed_by(shown: CallView, day: Day) -> Bool {
 // their earlier calls, which have been loaded.
 spec fn is_flagged_exactly(shown: CallView, day: Day) -> Bool {
   if shown.crew_id is some(id) {
-    any earlier_calls(_, _, date, members) returned earlier {
+    any earlier_calls.load(_, _, date, members) returned earlier {
       date == day.date
         and members.has(id)
         and shown.short_by_minutes is some(short)
@@ -114,31 +114,9 @@ spec fn is_right_for_its_day(shown: CallView) -> Bool {
   any days.find returned day { is_timed_by(shown, day) and is_flagged_exactly(shown, day) }
 }
 
-data EarlierCall is Row { crew_id: Id<CrewMembers>, day: Day, offset_minutes: Offset }
-
-// Returns the calls whose turnarounds could still be running for these members on `date`.
-fn earlier_calls(edit tx: Tx, head: Head, date: Date, members: [Id<CrewMembers>]) -> List<Worked> {
-  if members.is_empty() { return [] }
-  calls = tx.all<EarlierCall>("""
-    select crew_id, offset_minutes, shoot_day.*
-    from {access.crew_calls(head)} join {access.days()} using (date)
-    where crew_id = any({members})
-      and date >= {date}::date - {turnaround.days_back}::int and date < {date}
-    """)
-
-  // In a join, Postgres may scan a new department's whole crew list for each call.
-  needed = crew.turnarounds(edit tx, head, members)
-  calls.map(call => Worked {
-    crew_id: call.crew_id,
-    turnaround_minutes: needed[call.crew_id],
-    day: call.day,
-    offset_minutes: call.offset_minutes,
-  })
-}
-
 // Returns calls of one day as a head sees them.
 fn views(edit tx: Tx, head: Head, day: Day, calls: [Call]) -> List<CallView> {
-  earlier = earlier_calls(edit tx, head, day.date, calls.filter_map(call => call.crew_id))
+  earlier = earlier_calls.load(edit tx, head, day.date, calls.filter_map(call => call.crew_id))
   ends = turnaround.ends_for(day, earlier)
   calls.map(call => call.view(day, ends))
 }
@@ -186,11 +164,11 @@ fn add_call(head: Head, edit tx: Tx, date: Date, new: NewCall) -> Created<CallVi
   Created(views(edit tx, head, day, [call])[0])
 }
 
-fn count_calls(edit tx: Tx, head: Head, date: Date) -> Int {
+pub fn count_calls(edit tx: Tx, head: Head, date: Date) -> Int {
   row.required(tx.one<Int>("select count(*) from {access.crew_calls(head)} where date = {date}"))
 }
 
-fn day_is_full() -> error.Error {
+pub fn day_is_full() -> error.Error {
   error.conflict("a department may have {max_calls} calls on a day", code: "full")
 }
 
@@ -226,43 +204,6 @@ fn change_call(
 
 fn remove_call(head: Head, edit tx: Tx, id: Id<CrewCalls>) {
   tx.must_change("delete from {access.crew_calls(head)} where id = {id}")
-}
-
-// ## Copying a day
-
-// A `location` replaces the one in every copy.
-data CopyRequest is Json { from: Date, location: Label? }
-
-data CopyCounts is Json { copied: Int, skipped: Int }
-
-fn copy_calls(head: Head, edit tx: Tx, date: Date, request: CopyRequest) -> CopyCounts {
-  if request.from == date {
-    fail error.with_field(error.bad_request("must be another date"), "from")
-  }
-
-  day = days.find(edit tx, date)
-  _ = days.find(edit tx, request.from)
-  calls = access.crew_calls(head)
-
-  // Postgres hashes a `not in`. With `not exists`, it may scan a new day once for each member.
-  originals = calls.read_only().where("""
-    date = {request.from} and crew_id is not null and crew_id not in (
-      select other.crew_id from {calls} other where other.date = {date} and other.crew_id is not null)
-    """)
-
-  offsets = tx.all<Offset>("select offset_minutes from {originals}")
-  if count_calls(edit tx, head, date) + offsets.size > max_calls { fail day_is_full() }
-  if offsets.any(offset => day.general_call.plus(offset) is none) {
-    fail error.bad_request("that would put a call before 00:00 or after 99:59")
-  }
-
-  skipped = count_calls(edit tx, head, request.from) - offsets.size
-  tx.execute("""
-    insert into {calls} (date, crew_id, name, role, location, offset_minutes)
-    select {date}::date, crew_id, name, role, coalesce({request.location}, location), offset_minutes
-    from {originals}
-    """)
-  CopyCounts { copied: offsets.size, skipped }
 }
 
 // ## A day's list
@@ -353,7 +294,7 @@ fn short_calls(edit tx: Tx, head: Head, day: Day) -> List<Id<CrewCalls>> {
   // Of the calls that were loaded, no short one is left out, and no other is added.
   claim if succeeds {
     any Tx.all<MembersCall> returned calls {
-      any earlier_calls(_, _, date, members) returned earlier {
+      any earlier_calls.load(_, _, date, members) returned earlier {
         date == day.date
           and (every call in calls {
             members.has(call.crew_id) and (call.is_rested(day, earlier) or result.has(call.id))
@@ -369,7 +310,7 @@ fn short_calls(edit tx: Tx, head: Head, day: Day) -> List<Id<CrewCalls>> {
     select id, crew_id, offset_minutes from {access.crew_calls(head)}
     where date = {day.date} and crew_id is not null
     """)
-  earlier = earlier_calls(edit tx, head, day.date, calls.map(call => call.crew_id))
+  earlier = earlier_calls.load(edit tx, head, day.date, calls.map(call => call.crew_id))
   ends = turnaround.ends_for(day, earlier)
   calls
     .filter(call => turnaround.short_by(ends, call.crew_id, day, call.offset_minutes) > 0)

@@ -5,7 +5,6 @@ import ./crew { no_such_id, post_member }
 import ./days { put_day, set_clock }
 import ./departments { post_department, post_head, second_head }
 import ./main { at_once, run_sql, statuses, with_server, with_upgraded_server }
-import ./minor_calls { put_minor_call }
 import ./shoot { Shoot, first, new_shoot, second, third }
 import ./sign_in { signed_in }
 
@@ -21,6 +20,10 @@ pub fn post_call(
 ) -> Reply {
   details = json.object().put("name", name).put("role", role).put("location", location)
   head.post("/days/{date}/calls", details.put("offset_minutes", offset).finish())
+}
+
+pub fn calls_on(head: TestClient, date: Str) -> List<CallView> {
+  json.decode<List<CallView>>(head.get("/days/{date}/calls").json_at("items"))
 }
 
 test "a call follows its offset and the general call, past midnight too" {
@@ -190,7 +193,7 @@ test "a retry doesn't add a call twice, even if a reply is lost" {
 }
 
 // Follows the pages of a list, two calls at a time, and checks each page's total.
-fn listed(head: TestClient, date: Str, query: Str = "") -> List<Text> {
+pub fn listed(head: TestClient, date: Str, query: Str = "") -> List<Text> {
   path = "/days/{date}/calls?limit=2&{query}"
   var page = head.get(path), lines = List<Text>()
   total = page.int_at("total")
@@ -375,7 +378,7 @@ pub fn call_member(
 }
 
 // Returns a call at Quarry as JSON, with these fields too.
-fn call_with(fields: [(Str, Str)], offset: Int = 0) -> Text {
+pub fn call_with(fields: [(Str, Str)], offset: Int = 0) -> Text {
   var call = json.object().put("location", "Quarry").put("offset_minutes", offset)
   for (name, value) in fields { call = call.put(name, value) }
   call.finish()
@@ -559,246 +562,6 @@ test "a call that was stored before there were crew lists is a call by name" {
     path = "/calls/{gus.get("/days/{first}/calls").text_at("items.0.id")}"
     renamed = gus.patch(path, `{"name":"Ava"}`)
     expect renamed.text_at("name") == "Ava" and renamed.json_at("crew_id") == "null"
-  })
-}
-
-// ## Copying a day
-
-pub fn copy_day(head: TestClient, from: Str, to: Str, location: Str? = none) -> Reply {
-  var body = json.object().put("from", from)
-  if location is some(place) { body = body.put("location", place) }
-  head.post("/days/{to}/calls/copy", body.finish())
-}
-
-// Returns how many calls were copied, and how many were skipped.
-fn counts(reply: Reply) -> (Int, Int) {
-  expect reply.status() == 200
-  (reply.int_at("copied"), reply.int_at("skipped"))
-}
-
-fn calls_on(head: TestClient, date: Str) -> List<CallView> {
-  json.decode<List<CallView>>(head.get("/days/{date}/calls").json_at("items"))
-}
-
-fn sheet(head: TestClient, date: Str) -> List<Text> {
-  calls_on(head, date).map(call => "{call.call_time} {call.name}, {call.role}, {call.location}")
-}
-
-test "a copy calls the department's members who aren't called yet, and nobody else" {
-  with_server(() => {
-    Shoot { office, teacher, gus, cam, ada, bo, zoe, .. } = new_shoot([first, second, third])
-    _ = call_member(gus, ada, first, -45)
-    _ = call_member(gus, bo, first, 30)
-    _ = post_call(gus, "Cy", first, 0)
-    expect call_member(cam, post_member(cam, "Dee").text_at("id"), first).status() == 201
-    expect put_minor_call(teacher, zoe, first, 0).status() == 200
-    _ = put_day(office, second, "08:00")
-    _ = call_member(gus, bo, second, 0, "Stage 1")
-
-    expect counts(copy_day(gus, first, second, "Beach")) == (1, 2)
-    expect sheet(gus, second) == ["07:15 Ada, Rigger, Beach", "08:00 Bo, Dolly Grip, Stage 1"]
-    expect sheet(cam, second).is_empty()
-    expect teacher.get("/days/{second}/minors").int_at("items.size") == 0
-    expect counts(copy_day(gus, first, second, "Beach")) == (0, 3)
-    for other in [office, teacher] { expect copy_day(other, first, third).status() == 403 }
-  })
-}
-
-test "a copy from a later day keeps each call's own role and location, and is the member's" {
-  with_server(() => {
-    Shoot { gus, ada, bo, .. } = new_shoot([first, second, third])
-    _ = gus.post("/days/{third}/calls", call_with([("crew_id", ada), ("role", "Driver")]))
-    _ = call_member(gus, bo, third, 30, "Beach")
-    _ = post_call(gus, "Ada", first, 60)
-    expect counts(copy_day(gus, third, first)) == (2, 0)
-    expect sheet(gus, first)
-      == ["07:00 Ada, Driver, Quarry", "07:30 Bo, Dolly Grip, Beach", "08:00 Ada, Grip, Stage 1"]
-    expect call_member(gus, ada, first).text_at("code") == "already_called"
-    expect counts(copy_day(gus, second, first)) == (0, 0)
-  })
-}
-
-test "a refused copy copies nothing" {
-  with_server(() => {
-    Shoot { office, gus, ada, bo, .. } = new_shoot([first, second, third])
-    _ = call_member(gus, ada, first, -45)
-    _ = call_member(gus, bo, first, 30)
-    for general_call in ["00:30", "00:44", "99:30"] {
-      _ = put_day(office, second, general_call, "99:59")
-      expect copy_day(gus, first, second).status() == 400 and sheet(gus, second).is_empty()
-    }
-
-    expect copy_day(gus, second, second).status() == 400
-    expect copy_day(gus, "2027-03-09", "2027-03-09").status() == 400
-    expect copy_day(gus, "2027-03-09", second).status() == 404
-    expect copy_day(gus, first, "2027-03-09").status() == 404
-    expect copy_day(gus, "soon", third).text_at("field") == "from"
-    expect copy_day(gus, first, third, " ").text_at("field") == "location"
-
-    _ = put_day(office, second, "00:45")
-    expect counts(copy_day(gus, first, second)) == (2, 0)
-    expect sheet(gus, second) == ["00:00 Ada, Rigger, Quarry", "01:15 Bo, Dolly Grip, Quarry"]
-    expect shorts(gus, second) == ["Ada 300", "Bo 345"]
-  })
-}
-
-test "a call that's skipped doesn't have to fit the day" {
-  with_server(() => {
-    Shoot { office, gus, ada, bo, .. } = new_shoot([first, second, third])
-    _ = call_member(gus, ada, first, -45)
-    _ = call_member(gus, bo, first, 30)
-    _ = post_call(gus, "Cy", first, -45)
-    _ = put_day(office, second, "00:30")
-    _ = call_member(gus, ada, second)
-    expect counts(copy_day(gus, first, second)) == (1, 2)
-  })
-}
-
-test "a removed member's call isn't copied" {
-  with_server(() => {
-    Shoot { gus, ada, bo, .. } = new_shoot([first, second, third])
-    for id in [copy ada, bo] { _ = call_member(gus, id, first) }
-    expect gus.delete("/crew/{ada}").status() == 204
-    expect counts(copy_day(gus, first, second)) == (1, 1)
-    expect sheet(gus, second) == ["07:00 Bo, Dolly Grip, Quarry"]
-  })
-}
-
-test "a retry of a copy gets the first counts, even if a reply is lost" {
-  with_server(() => {
-    Shoot { gus, ada, .. } = new_shoot([first, second, third])
-    _ = call_member(gus, ada, first)
-    retrying = gus.with_header("idempotency-key", "k")
-    _ = simulate(only: [:lost_reply], () => copy_day(retrying, first, second))
-    expect counts(copy_day(retrying, first, second)) == (1, 0)
-  })
-}
-
-test "when two heads copy a day at once, each member is copied once" {
-  with_server(() => {
-    Shoot { office, gus, ada, bo, .. } = new_shoot([first, second, third])
-    for id in [ada, bo] { _ = call_member(gus, id, first) }
-    gil = second_head(office)
-    replies = at_once(() => copy_day(gus, first, second), () => copy_day(gil, first, second))
-    expect replies.map(reply => counts(reply)).sorted() == [(0, 2), (2, 0)]
-    expect sheet(gus, second) == ["07:00 Ada, Rigger, Quarry", "07:00 Bo, Dolly Grip, Quarry"]
-  })
-}
-
-test "when a member is called just as their day is copied, one of the two makes their call" {
-  with_server(() => {
-    Shoot { office, gus, ada, .. } = new_shoot([first, second, third])
-    _ = call_member(gus, ada, first)
-    gil = second_head(office)
-    replies = at_once(() => copy_day(gus, first, second), () => call_member(gil, ada, second, 30))
-
-    if counts(replies[0]) == (1, 0) {
-      expect replies[1].text_at("code") == "already_called"
-      expect sheet(gus, second) == ["07:00 Ada, Rigger, Quarry"]
-    } else {
-      expect counts(replies[0]) == (0, 1) and replies[1].status() == 201
-      expect sheet(gus, second) == ["07:30 Ada, Rigger, Quarry"]
-    }
-  })
-}
-
-// ## Turnaround
-
-// Returns each call's name and how short it is, and checks that it reads the same by itself.
-fn shorts(head: TestClient, date: Str) -> List<Text> {
-  calls_on(head, date).map(call => {
-    expect json.decode<CallView>(head.get("/calls/{call.id}").body) == call
-    "{call.name} {call.short_by_minutes.map(short => "{short}") else "null"}"
-  })
-}
-
-test "a late wrap makes a call short, for those who worked that day, and doesn't move it" {
-  with_server(() => {
-    Shoot { office, gus, ada, bo, .. } = new_shoot([first, second, third])
-    _ = call_member(gus, ada, first)
-    path = "/calls/{call_member(gus, ada, second, -45).text_at("id")}"
-    _ = call_member(gus, bo, second, -45)
-    expect shorts(gus, second) == ["Ada 0", "Bo 0"]
-
-    expect put_day(office, first, wrap: "25:30").status() == 200
-    expect shorts(gus, second) == ["Ada 315", "Bo 0"]
-    expect gus.get(path).text_at("call_time") == "06:15"
-    expect listed(gus, second, "short=true") == ["06:15 Ada"]
-    expect listed(gus, second, "short=false") == ["06:15 Bo"]
-    expect listed(gus, second, "short=true&search=bo").is_empty()
-    for word in ["maybe", "yes", "1"] {
-      expect gus.get("/days/{second}/calls?short={word}").status() == 400
-    }
-
-    expect gus.patch(path, `{"offset_minutes":269}`).int_at("short_by_minutes") == 1
-    expect listed(gus, second, "short=true") == ["11:29 Ada"]
-    expect gus.patch(path, `{"offset_minutes":270}`).int_at("short_by_minutes") == 0
-    expect listed(gus, second, "short=true").is_empty()
-  })
-}
-
-test "a turnaround starts at the latest finish, which may be a call after the wrap" {
-  with_server(() => {
-    Shoot { office, gus, ada, bo, .. } = new_shoot([first, second, third])
-    late = call_member(gus, bo, first, 960)
-    added = call_member(gus, bo, second)
-    expect late.text_at("call_time") == "23:00"
-    expect added.status() == 201 and added.int_at("short_by_minutes") == 240
-    expect gus.delete("/calls/{late.text_at("id")}").status() == 204
-    expect shorts(gus, second) == ["Bo 0"]
-
-    for date in [first, second, third] { _ = call_member(gus, ada, date) }
-    expect put_day(office, first, wrap: "50:00").status() == 200
-    expect shorts(gus, first) == ["Ada 0"]
-    expect shorts(gus, second) == ["Ada 1740", "Bo 0"]
-    expect shorts(gus, third) == ["Ada 300"]
-  })
-}
-
-test "a turnaround counts real minutes, and follows a change to the member" {
-  with_server(() => {
-    Shoot { office, gus, bo, .. } = new_shoot([first, second, third])
-    _ = put_day(office, first, utc_offset: -480)
-    _ = put_day(office, second, utc_offset: -420)
-    for date in [first, second] { _ = call_member(gus, bo, date) }
-    expect shorts(gus, second) == ["Bo 60"]
-    expect gus.patch("/crew/{bo}", `{"turnaround_minutes":661}`).status() == 200
-    expect shorts(gus, second) == ["Bo 1"]
-    expect gus.patch("/crew/{bo}", `{"turnaround_minutes":660}`).status() == 200
-    expect shorts(gus, second) == ["Bo 0"]
-  })
-}
-
-test "only a member's own calls count, and only while their day is kept" {
-  with_server(() => {
-    Shoot { office, gus, ada, .. } = new_shoot([first, second, third])
-    _ = put_day(office, second, wrap: "25:30")
-    _ = post_call(gus, "Ada", second, 0)
-    _ = call_member(gus, post_member(gus, "Ada").text_at("id"), second)
-    _ = call_member(gus, ada, third)
-    _ = post_call(gus, "Cy", third, 0)
-    expect shorts(gus, third) == ["Ada 0", "Cy null"]
-    _ = call_member(gus, ada, second)
-    expect shorts(gus, third) == ["Ada 270", "Cy null"]
-    expect office.delete("/days/{second}").status() == 204
-    expect shorts(gus, third) == ["Ada 0", "Cy null"]
-  })
-}
-
-test "the longest turnaround reaches twelve days on, in any year" {
-  with_server(() => {
-    Shoot { office, gus, .. } = new_shoot([first])
-    ada = post_member(gus, "Ada", turnaround: 10_080).text_at("id")
-    for (worked, called) in [
-      ("0001-01-01", "0001-01-13"),
-      ("2027-12-25", "2028-01-06"),
-      ("9999-12-19", "9999-12-31"),
-    ] {
-      _ = put_day(office, worked, wrap: "99:59", utc_offset: -720)
-      _ = put_day(office, called, "00:00", utc_offset: 840)
-      expect call_member(gus, ada, worked).int_at("short_by_minutes") == 0
-      expect call_member(gus, ada, called).int_at("short_by_minutes") == 359
-    }
   })
 }
 

@@ -2,7 +2,8 @@ import sql { Sql }
 import time
 import server/scenarios { Reply, TestClient, anonymous, checkpoint, move_clock }
 import server/test_db
-import ./crew_calls { call_member, copy_day, post_call }
+import ./copies { copy_day }
+import ./crew_calls { call_member, post_call }
 import ./main { at_once, run_sql, statuses, with_server, with_upgraded_server }
 import ./minor_calls { put_minor_call }
 import ./shoot { Shoot, new_shoot }

@@ -15,6 +15,7 @@ import server/session
 import server/session_sql
 import server/tables
 import ./access
+import ./copies
 import ./crew
 import ./crew_calls
 import ./database
@@ -107,6 +108,7 @@ fn add_routes(edit router: http.Router<Text>) {
   departments.add_routes(edit router)
   crew.add_routes(edit router)
   crew_calls.add_routes(edit router)
+  copies.add_routes(edit router)
   minors.add_routes(edit router)
   minor_calls.add_routes(edit router)
   router.health("/healthz", () => true)

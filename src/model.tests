@@ -3,8 +3,9 @@
 // and NOTES.md, and mustn't call the server's code.
 import json
 import server/scenarios { TestClient, move_clock }
+import ./copies { copy_day }
 import ./crew { post_member }
-import ./crew_calls { call_member, copy_day, post_call }
+import ./crew_calls { call_member, post_call }
 import ./days { post_move, put_day, set_clock }
 import ./departments { new_head, second_head }
 import ./main { with_server }

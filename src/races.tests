@@ -1,7 +1,8 @@
 // Races each of the office's changes to a day with each change to that day's calls. Either order
 // allows the office's, so nothing may refuse it.
 import server/scenarios
-import ./crew_calls { call_member, copy_day, post_call }
+import ./copies { copy_day }
+import ./crew_calls { call_member, post_call }
 import ./days { post_move, put_day }
 import ./main { at_once, with_server }
 import ./minor_calls { put_minor_call }

@@ -3,8 +3,9 @@
 import json
 import server/scenarios { Reply, TestClient, served_routes }
 import server/test_db
+import ./copies { copy_day }
 import ./crew { post_member }
-import ./crew_calls { call_member, copy_day, post_call }
+import ./crew_calls { call_member, post_call }
 import ./days { post_move, put_day }
 import ./departments { post_department, post_head, second_head }
 import ./main { statuses, with_server }
