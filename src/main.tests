@@ -42,9 +42,12 @@ pub fn run_sql(statement: sql.Statement) {
 }
 
 // Sends two requests at the same moment, and returns their replies in that order. The test is run
-// again for each way of interleaving them that the simulation tries.
+// with each of them started first, and again for each interleaving that the simulation tries.
 pub fn at_once(one: concurrent fn() -> Reply, other: concurrent fn() -> Reply) -> List<Reply> {
-  simulate(only: [], () => tasks.map_index(2, i => if i == 0 { one() } else { other() }))
+  place = each(0, 1)
+  replies =
+    simulate(only: [], () => tasks.map_index(2, i => if i == place { one() } else { other() }))
+  if place == 0 { replies } else { replies.reversed() }
 }
 
 pub fn statuses(replies: [Reply]) -> List<Int> { replies.map(reply => reply.status()) }
