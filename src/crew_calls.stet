@@ -1,13 +1,11 @@
-// A department head's calls for their own crew.
+// A department head adds, reads, changes and removes their own crew's calls, one at a time.
+// call_list.stet lists a day's calls, and copies.stet copies them.
 import error
-import filters { Filter }
 import json { Json }
 import sql { Row }
 import time { Date }
 import server/db { Tx }
-import server/db_query
 import server/http { Created }
-import server/owned
 import server/row
 import server/row_ids { Id }
 import server/verbs { Verbs }
@@ -18,18 +16,12 @@ import ./day { Day }
 import ./days
 import ./earlier_calls
 import ./label { Label }
-import ./phrase { Phrase }
-import ./turnaround { Worked }
+import ./turnaround
 
 // For one department on one day.
 pub const max_calls = 10_000
 
 pub fn add_routes(edit router: http.Router<Text>) {
-  // That's the usual limit, but naming it lets more than two long searches run on a core at once.
-  router.with(http.Options { time_limit: 30s }, group => {
-    group.query("GET /days/:date/calls", list_calls)
-  })
-
   router.change("POST /days/:date/calls", add_call)
   router.query("GET /calls/:id", show_call)
   router.change("PATCH /calls/:id", change_call)
@@ -40,7 +32,7 @@ pub fn add_routes(edit router: http.Router<Text>) {
 data Details is Json, Row { name: Label, role: Label, location: Label, offset_minutes: Offset }
 
 // `crew_id` is none for a call by name.
-data Call is Row { id: Id<CrewCalls>, date: Date, crew_id: Id<CrewMembers>?, details: Details }
+pub data Call is Row { id: Id<CrewCalls>, date: Date, crew_id: Id<CrewMembers>?, details: Details }
 
 pub data CallView {
   id: Id<CrewCalls>,
@@ -89,14 +81,14 @@ fn Call.view(self, day: Day, ends: turnaround.Ends) -> CallView {
 }
 
 // Says that `day` is the call's own, and that the call's time is its general call plus the offset.
-spec fn is_timed_by(shown: CallView, day: Day) -> Bool {
+pub spec fn is_timed_by(shown: CallView, day: Day) -> Bool {
   shown.date == day.date
     and shown.call_time.minutes == day.general_call.minutes + shown.offset_minutes
 }
 
 // Says that a call by name has no `short_by_minutes`, and that a member's is exactly right for
 // their earlier calls, which have been loaded.
-spec fn is_flagged_exactly(shown: CallView, day: Day) -> Bool {
+pub spec fn is_flagged_exactly(shown: CallView, day: Day) -> Bool {
   if shown.crew_id is some(id) {
     any earlier_calls.load(_, _, date, members) returned earlier {
       date == day.date
@@ -115,7 +107,7 @@ spec fn is_right_for_its_day(shown: CallView) -> Bool {
 }
 
 // Returns calls of one day as a head sees them.
-fn views(edit tx: Tx, head: Head, day: Day, calls: [Call]) -> List<CallView> {
+pub fn views(edit tx: Tx, head: Head, day: Day, calls: [Call]) -> List<CallView> {
   earlier = earlier_calls.load(edit tx, head, day.date, calls.filter_map(call => call.crew_id))
   ends = turnaround.ends_for(day, earlier)
   calls.map(call => call.view(day, ends))
@@ -204,154 +196,4 @@ fn change_call(
 
 fn remove_call(head: Head, edit tx: Tx, id: Id<CrewCalls>) {
   tx.must_change("delete from {access.crew_calls(head)} where id = {id}")
-}
-
-// ## A day's list
-
-// A Bool would also take words such as "yes" and "on".
-type TrueOrFalse = Text where it == "true" or it == "false", "must be true or false"
-
-// `role` and `location` have to match exactly. `search` is any part of a name, a role or a
-// location. `short=false` keeps the calls by name too.
-data Search is http.Query {
-  role: Label? = none,
-  location: Label? = none,
-  search: Label? = none,
-  short: TrueOrFalse? = none,
-  sort: Text = "call_time",
-}
-
-// `total` counts the matches on all pages.
-data CallList { day: Day, total: Int, items: List<CallView>, next: Text? }
-CallList is Json { writes_null = true }
-
-fn list_calls(
-  head: Head,
-  edit tx: Tx,
-  date: Date,
-  search: Search,
-  paging: owned.Wanted<200>,
-) -> CallList {
-  claim if succeeds {
-    any days.find(_, asked) returned day { asked == date and day == result.day }
-  }
-
-  claim if succeeds {
-    every shown in result.items {
-      is_timed_by(shown, result.day) and is_flagged_exactly(shown, result.day)
-    }
-  }
-
-  day = days.find(edit tx, date)
-  var calls = access.crew_calls(head).read_only()
-  if search.short is some(wanted) {
-    (ids, keeps_short) = (short_calls(edit tx, head, day), wanted == "true")
-    calls = calls.where("(id in (select unnest({ids}::uuid[]))) = {keeps_short}")
-  }
-
-  if search.search is some(part) {
-    ids = calls_with(edit tx, head, date, part)
-
-    // With `is true`, Postgres hashes the ids, and doesn't look each one up.
-    calls = calls.where("(id in (select unnest({ids}::uuid[]))) is true")
-  }
-
-  query = db_query.build("calls", search.filter(date), search.order(), _ => calls_table(calls))
-  total = row.required(tx.one<Int>(query.select_count()))
-  page = query.page_in<Call>(edit tx, paging.page())
-  CallList { day, total, items: views(edit tx, head, day, page.items), next: page.next }
-}
-
-data Texts is Row { id: Id<CrewCalls>, name: Text, role: Text, location: Text, offset_minutes: Int }
-
-// Returns the ids of the department's calls on `date` that have `part` in one of their texts.
-// Fails with 400 if it has a NUL, as a text that's sent to the database does.
-fn calls_with(edit tx: Tx, head: Head, date: Date, part: Str) -> List<Id<CrewCalls>> {
-  if part.has('\0') {
-    fail error.with_field(error.bad_request("can't have a NUL"), "search")
-  }
-
-  phrase = Phrase(part)
-  calls = access.crew_calls(head).read_only().where("date = {date}")
-  var ids = List<Id<CrewCalls>>(), wanted = db.PageRequest { limit: 500 }
-
-  // A full day of long texts can take most of a second. Other requests run between its pages.
-  loop {
-    page = tx.page<Texts>(calls, "offset_minutes, name, id", wanted)
-    ids.append(page.items.filter(call => call.has(phrase)).map(call => call.id))
-    wanted.after = page.next else return ids
-  }
-}
-
-fn Texts.has(self, phrase: Phrase) -> Bool {
-  phrase.is_in(@name) or phrase.is_in(@role) or phrase.is_in(@location)
-}
-
-data MembersCall is Row { id: Id<CrewCalls>, crew_id: Id<CrewMembers>, offset_minutes: Offset }
-
-// Returns the ids of the department's calls on `day` that are short by a minute or more.
-fn short_calls(edit tx: Tx, head: Head, day: Day) -> List<Id<CrewCalls>> {
-  // Of the calls that were loaded, no short one is left out, and no other is added.
-  claim if succeeds {
-    any Tx.all<MembersCall> returned calls {
-      any earlier_calls.load(_, _, date, members) returned earlier {
-        date == day.date
-          and (every call in calls {
-            members.has(call.crew_id) and (call.is_rested(day, earlier) or result.has(call.id))
-          })
-          and (every id in result {
-            any call in calls { call.id == id and not call.is_rested(day, earlier) }
-          })
-      }
-    }
-  }
-
-  calls = tx.all<MembersCall>("""
-    select id, crew_id, offset_minutes from {access.crew_calls(head)}
-    where date = {day.date} and crew_id is not null
-    """)
-  earlier = earlier_calls.load(edit tx, head, day.date, calls.map(call => call.crew_id))
-  ends = turnaround.ends_for(day, earlier)
-  calls
-    .filter(call => turnaround.short_by(ends, call.crew_id, day, call.offset_minutes) > 0)
-    .map(call => call.id)
-}
-
-spec fn MembersCall.is_rested(self, day: Day, earlier: [Worked]) -> Bool {
-  turnaround.is_short_by(0, @crew_id, day, @offset_minutes, earlier)
-}
-
-fn calls_table(calls: sql.Rows<CrewCalls>) -> db_query.Table {
-  db_query.table(
-    calls,
-    fields: [
-      db_query.column("id", :uuid),
-      db_query.column("date", :date),
-      db_query.column("crew_id", :uuid),
-      db_query.column("name", :text),
-      db_query.column("role", :text),
-      db_query.column("location", :text),
-      db_query.column("offset_minutes", :int),
-    ],
-    rule: filters.everything(),  // The rows are already only this head's.
-  )
-}
-
-fn Search.filter(self, date: Date) -> Filter {
-  var tests: List<Filter> = [filters.compare("date", :equal, :date(date))]
-  if @role is some(role) { tests.push(filters.compare("role", :equal, :text(role))) }
-  if @location is some(place) {
-    tests.push(filters.compare("location", :equal, :text(place)))
-  }
-
-  :all_of(tests)
-}
-
-// A day's calls share one general call, so their offsets are in the order of their times.
-fn Search.order(self) -> List<filters.Sort> {
-  filters.parse_sort(match @sort {
-    "call_time" | "" => "offset_minutes,name"
-    "-call_time" => "-offset_minutes,name"
-    else => fail error.with_field(error.bad_request("must be call_time or -call_time"), "sort")
-  })
 }

@@ -15,6 +15,7 @@ import server/session
 import server/session_sql
 import server/tables
 import ./access
+import ./call_list
 import ./copies
 import ./crew
 import ./crew_calls
@@ -107,6 +108,7 @@ fn add_routes(edit router: http.Router<Text>) {
   days.add_routes(edit router)
   departments.add_routes(edit router)
   crew.add_routes(edit router)
+  call_list.add_routes(edit router)
   crew_calls.add_routes(edit router)
   copies.add_routes(edit router)
   minors.add_routes(edit router)

@@ -1,12 +1,64 @@
-// Builds calls and searches from letters, each typed in any of its ways. A search has to find just
-// the calls that have its letters in a row, so the expected answer needs no Unicode tables.
 import json { Json }
+import sql { Sql }
 import server/scenarios { TestClient }
+import ./call_list { listed }
 import ./crew_calls { post_call }
-import ./main { with_server }
-import ./shoot { first, new_shoot }
+import ./departments { post_head }
+import ./main { with_server, with_upgraded_server }
+import ./shoot { Shoot, first, new_shoot }
+import ./sign_in { signed_in }
 
 with scenarios
+
+// Returns the names of the calls that a search finds.
+fn found(head: TestClient, part: Str) -> List<Text> {
+  listed(head, first, "search={part.percent_encode()}").map(line => line.trim_prefix("07:00 "))
+}
+
+test "a search ignores case in every alphabet, and how an accent was typed, but not the accent" {
+  with_server(() => {
+    Shoot { gus, cam, .. } = new_shoot([first])
+    (whole, marked) = ("Jos\u{e9}", "Jose\u{301}")
+    for name in ["Émile", "Emile", "Ольга", "Łukasz", whole, marked] {
+      _ = post_call(gus, name, first, 0, "Rigger", "Quarry")
+    }
+
+    _ = post_call(cam, "Émile", first, 0, "Rigger", "Quarry")
+    expect found(gus, "émile") == ["Émile"] and found(gus, "emile") == ["Emile"]
+    expect found(gus, "ОЛЬГА") == ["Ольга"] and found(gus, "łukasz") == ["Łukasz"]
+    for part in ["JOS\u{c9}", "JOSE\u{301}"] { expect found(gus, part) == [marked, whole] }
+    expect found(gus, "jose").is_empty()
+    expect gus.get("/days/{first}/calls?search=a%00").status() == 400
+  })
+}
+
+test "a search finds a call that an earlier build saved, and follows its member's name" {
+  rows: [Sql] = [
+    "insert into shoot_day values ('2027-03-01', '07:00', '19:00', 0)",
+    "insert into department (id, name) values (7, 'Grip')",
+    """
+      insert into crew_member (department_id, name, role, turnaround_minutes)
+      values (7, 'Zoë', 'Électricien', 600)
+      """,
+    """
+      insert into crew_call (department_id, date, crew_id, name, role, location, offset_minutes)
+      select 7, '2027-03-01', id, name, role, 'Château', 0 from crew_member
+      """,
+  ]
+  with_upgraded_server(:before_used_names, rows, () => {
+    _ = post_head(signed_in("office"), "gus", 7)
+    gus = signed_in("gus")
+    for part in ["ZOË", "électricien", "CHÂT"] { expect found(gus, part) == ["Zoë"] }
+    expect listed(gus, first, "role={"électricien".percent_encode()}").is_empty()
+
+    _ = gus.patch("/crew/{gus.get("/crew").text_at("items.0.id")}", `{"name":"Åsa"}`)
+    expect found(gus, "åsa") == ["Åsa"] and found(gus, "ZOË").is_empty()
+  })
+}
+
+// ## Generated searches
+// These build calls and searches from letters, each typed in any of its ways. A search has to find
+// just the calls that have its letters in a row, so the expected answer needs no Unicode tables.
 
 // A letter's spellings have commas between them. No two rows are the same letter.
 table Letter | spellings: Str {

@@ -1,7 +1,8 @@
 import json
 import server/scenarios { TestClient }
+import ./call_list { listed }
 import ./crew { post_member }
-import ./crew_calls { CallView, call_member, calls_on, listed, post_call }
+import ./crew_calls { CallView, call_member, calls_on, post_call }
 import ./days { put_day }
 import ./main { with_server }
 import ./shoot { Shoot, first, new_shoot, second, third }
