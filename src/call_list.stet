@@ -22,7 +22,9 @@ import ./searches
 import ./turnaround { Worked }
 
 pub fn add_routes(edit router: http.Router<Text>) {
-  // That's the usual limit, but naming it lets more than two long searches run on a core at once.
+  // Searching a full day can take more CPU time than a request normally gets. The server only lets
+  // two such requests run on a core at once, unless their route has a time limit of its own. So
+  // this route sets one, though it's the same as the default.
   router.with(http.Options { time_limit: 30s }, group => {
     group.query("GET /days/:date/calls", list_calls)
   })
@@ -33,7 +35,7 @@ type TrueOrFalse = Text where it == "true" or it == "false", "must be true or fa
 
 // `role` and `location` have to match exactly. `search` is any part of a name, a role or a
 // location. `short=false` keeps the calls by name too.
-data Search is http.Query {
+data Options is http.Query {
   role: Label? = none,
   location: Label? = none,
   search: Label? = none,
@@ -49,7 +51,7 @@ fn list_calls(
   head: Head,
   edit tx: Tx,
   date: Date,
-  search: Search,
+  options: Options,
   paging: owned.Wanted<200>,
 ) -> CallList {
   claim if succeeds {
@@ -63,23 +65,32 @@ fn list_calls(
   }
 
   day = days.find(edit tx, date)
-  var calls = access.crew_calls(head).read_only()
-  if search.short is some(wanted) {
-    (ids, keeps_short) = (short_calls(edit tx, head, day), wanted == "true")
-    calls = calls.where("(id in (select unnest({ids}::uuid[]))) = {keeps_short}")
-  }
-
-  if search.search is some(part) {
-    ids = searches.matching_calls(edit tx, head, date, part)
-
-    // With `is true`, Postgres hashes the ids, and doesn't look each one up.
-    calls = calls.where("(id in (select unnest({ids}::uuid[]))) is true")
-  }
-
-  query = db_query.build("calls", search.filter(date), search.order(), _ => calls_table(calls))
+  calls = preselected(edit tx, head, day, options)
+  query = db_query.build("calls", options.filter(date), options.order(), _ => calls_table(calls))
   total = row.required(tx.one<Int>(query.select_count()))
   page = query.page_in<Call>(edit tx, paging.page())
   CallList { day, total, items: views(edit tx, head, day, page.items), next: page.next }
+}
+
+// Returns the department's calls, narrowed by `short` and `search`. The server works those two out
+// itself, and Postgres applies the rest of the options.
+fn preselected(edit tx: Tx, head: Head, day: Day, options: Options) -> sql.Rows<CrewCalls> {
+  var calls = access.crew_calls(head).read_only()
+  if options.short is some(wanted) {
+    calls = by_ids(calls, short_calls(edit tx, head, day), keep: wanted == "true")
+  }
+
+  if options.search is some(part) {
+    calls = by_ids(calls, searches.matching_calls(edit tx, head, day.date, part), keep: true)
+  }
+
+  calls
+}
+
+// Returns the calls that have one of these ids if `keep` is true, and otherwise all the others.
+fn by_ids(calls: sql.Rows<CrewCalls>, ids: [Id<CrewCalls>], keep: Bool) -> sql.Rows<CrewCalls> {
+  // Inside a comparison, Postgres hashes the ids. With a bare `in`, it may look each one up.
+  calls.where("(id in (select unnest({ids}::uuid[]))) = {keep}")
 }
 
 data MembersCall is Row { id: Id<CrewCalls>, crew_id: Id<CrewMembers>, offset_minutes: Offset }
@@ -132,7 +143,7 @@ fn calls_table(calls: sql.Rows<CrewCalls>) -> db_query.Table {
   )
 }
 
-fn Search.filter(self, date: Date) -> Filter {
+fn Options.filter(self, date: Date) -> Filter {
   var tests: List<Filter> = [filters.compare("date", :equal, :date(date))]
   if @role is some(role) { tests.push(filters.compare("role", :equal, :text(role))) }
   if @location is some(place) {
@@ -143,7 +154,7 @@ fn Search.filter(self, date: Date) -> Filter {
 }
 
 // A day's calls share one general call, so their offsets are in the order of their times.
-fn Search.order(self) -> List<filters.Sort> {
+fn Options.order(self) -> List<filters.Sort> {
   filters.parse_sort(match @sort {
     "call_time" | "" => "offset_minutes,name"
     "-call_time" => "-offset_minutes,name"

@@ -7,6 +7,8 @@ import server/row_ids { Id }
 import ./access { CrewCalls, Head }
 import ./phrase { Phrase }
 
+// `offset_minutes` isn't searched. The calls are read in pages, in the order of the index
+// crew_call_by_time, and a page's rows have to hold each column that they're sorted by.
 data Texts is Row { id: Id<CrewCalls>, name: Text, role: Text, location: Text, offset_minutes: Int }
 
 // Returns the ids of the department's calls on `date` that have `part` in one of their texts.
