@@ -19,7 +19,7 @@ import ./database { accounts }
 import ./day { Day }
 
 // ## Posts
-// One account holds each post, and only the server's settings can appoint it.
+// One account holds each post, and only the server's settings can appoint it (posts.stet).
 
 pub type Post = office | teacher
 pub Post is Row
@@ -58,7 +58,9 @@ pub fn appoint(edit tx: Tx, post: Post, name: Str, password: PasswordHash) {
     }
   }
 
-  hash = codec.hex(sha256.sha256(name.lower_ascii()))  // The oldest rows were hashed like this.
+  // Only the hashes are stored, and the oldest were copied from the library, which made them this
+  // way. With any other hash or folding of case, a name that has held a post would count as new.
+  hash = codec.hex(sha256.sha256(name.lower_ascii()))
   recorded = tx.execute_one<Text>("""
     insert into {used_names()} (name_hash) values ({hash}) on conflict do nothing returning name_hash
     """)

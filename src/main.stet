@@ -24,6 +24,7 @@ import ./days
 import ./departments
 import ./minor_calls
 import ./minors
+import ./posts
 import ./sign_in
 
 // ## Rules for every route, including any that's added later
@@ -90,8 +91,8 @@ claim never uses access.editable_days except [days.set_day, days.remove_day, day
 // Only the settings appoint a teacher.
 claim never uses access.posts except [access.holder, access.appoint]
 claim never uses access.used_names except [access.appoint]
-claim never uses access.appoint except [sign_in.appoint_together]
-claim never uses sign_in.appoint_together except [sign_in.appoint_from_settings]
+claim never uses access.appoint except [posts.appoint_together]
+claim never uses posts.appoint_together except [posts.appoint_from_settings]
 
 // Nothing else gets a permission that covers every account. With one, a route that resets a head's
 // password could reset the teacher's.
@@ -131,7 +132,7 @@ fn main() {
   var opened = db.open_from_settings(db.all_serializable())
   opened.migrate<database.Migrations>()
   config.reserve_port(host, port)  // A server that can't listen appoints nobody.
-  with Db = opened { sign_in.appoint_from_settings() }
+  with Db = opened { posts.appoint_from_settings() }
 
   cores.each(config.core_count(port), _ => {
     with Db = opened, session.Sessions = session_sql.in_db() {
