@@ -1,168 +1,24 @@
 // The set teacher's calls for minors. Each minor has at most one on a day.
 import error
 import json { Json }
-import sql { Row }
 import time { Date }
 import server/db { Tx }
 import server/http
 import server/row_ids { Id }
 import server/verbs { Verbs }
 import ./access { Minors, Teacher }
-import ./call_time { CallTime, Offset }
+import ./call_time { Offset }
 import ./day { Day }
 import ./days
 import ./label { Label }
-import ./minors { Minor }
+import ./minor_sheet { Call, CallView, sheet }
+import ./minors
 import ./rest
 
 pub fn add_routes(edit router: http.Router<Text>) {
   router.query("GET /days/:date/minors", list_calls)
   router.change_then("PUT /days/:date/minors/:id", put_call, show_saved)
   router.change("DELETE /days/:date/minors/:id", remove_call)
-}
-
-data Call is Row { minor: Minor, role: Text, location: Text, planned_offset_minutes: Offset }
-
-// `call_time` and `offset_minutes` are none if the call would be after the day's wrap.
-data CallView {
-  id: Id<Minors>,
-  name: Text,
-  role: Text,
-  location: Text,
-  rest_minutes: Int,
-  planned_offset_minutes: Int,
-  offset_minutes: Int?,
-  call_time: CallTime?,
-  is_held: Bool,
-}
-
-CallView is Json { writes_null = true }
-
-fn Call.view(self, day: Day, wrap: Int?) -> CallView {
-  call_time = rest.minor_call(day, wrap, @minor.rest_minutes, @planned_offset_minutes)
-  offset_minutes = call_time.map(time => time.minutes - day.general_call.minutes)
-  CallView {
-    id: @minor.id,
-    name: @minor.name,
-    role: @role,
-    location: @location,
-    rest_minutes: @minor.rest_minutes,
-    planned_offset_minutes: @planned_offset_minutes,
-    offset_minutes,
-    call_time,
-    is_held: offset_minutes != some(@planned_offset_minutes),
-  }
-}
-
-// Returns the calls as the teacher sees them, earliest first. One that has no time comes before the
-// others, since it needs attention.
-fn sheet(day: Day, shoot: [Day], calls: [Call]) -> List<CallView> {
-  // Nobody is left out or added. Each has their own details, and the time that rest.stet gives
-  // them.
-  claim result.size == calls.size
-  claim every call in calls {
-    any shown in result {
-      shown.id == call.minor.id
-        and shown.name == call.minor.name
-        and shown.role == call.role
-        and shown.location == call.location
-        and shown.rest_minutes == call.minor.rest_minutes
-        and shown.planned_offset_minutes == call.planned_offset_minutes
-        and shown.call_time == rest.minor_call(
-          day,
-          rest.last_wrap(day, shoot),
-          call.minor.rest_minutes,
-          call.planned_offset_minutes,
-        )
-    }
-  }
-
-  claim every shown in result {
-    if shown.call_time is some(time) {
-      shown.offset_minutes is some(offset) and time.minutes == day.general_call.minutes + offset
-    } else {
-      shown.offset_minutes is none
-    }
-  }
-
-  // A call never moves without the teacher being warned, and there's no warning for one that
-  // hasn't.
-  claim every shown in result {
-    shown.is_held == not (shown.call_time is some(time) and time.minutes == planned(shown, day))
-  }
-
-  // A call is only held if the planned time isn't allowed, and it never moves earlier.
-  claim every shown in result {
-    shown.is_held == not rest.is_allowed(day, shoot, shown.rest_minutes, planned(shown, day))
-  }
-
-  claim every shown in result {
-    if shown.call_time is some(time) { time.minutes >= planned(shown, day) }
-  }
-
-  // Calls with no time come first, and then the earliest. Ties keep the order that they came in.
-  claim every at in 1..result.size {
-    if result[at - 1].call_time is some(earlier) {
-      result[at].call_time is some(later) and earlier.minutes <= later.minutes
-    }
-  }
-
-  claim every second in 0..result.size {
-    every first in 0..second {
-      if result[first].call_time == result[second].call_time {
-        any j in 0..calls.size {
-          any i in 0..j {
-            calls[i].minor.id == result[first].id and calls[j].minor.id == result[second].id
-          }
-        }
-      }
-    }
-  }
-
-  // No time that's shown is after the day's wrap.
-  claim every shown in result {
-    if shown.call_time is some(time) { time.minutes <= day.wrap.minutes }
-  }
-
-  // No time that's shown is before the end of that minor's rest.
-  claim every shown in result {
-    if shown.call_time is some(time) {
-      every other in shoot {
-        if rest.is_before(other, day) {
-          rest.instant(day, time.minutes) >= rest.wrapped_at(other) + shown.rest_minutes
-        }
-      }
-    }
-  }
-
-  wrap = rest.last_wrap(day, shoot)
-  var views = calls.map(call => call.view(day, wrap))
-  views.sort_by(view => view.call_time?.minutes else -1)
-  views
-}
-
-// The harm: two days' sheets call a minor less than their rest apart, in real minutes. It holds of
-// any two calls, so it does of one minor's, whose rest is the same on both.
-pub proof fn calls_are_a_rest_apart(
-  first_day: Day,
-  first_shoot: [Day],
-  first_calls: [Call],
-  day: Day,
-  shoot: [Day],
-  calls: [Call],
-) {
-  require rest.is_before(first_day, day), shoot.has(first_day)
-  claim every first in sheet(first_day, first_shoot, first_calls) {
-    every next in sheet(day, shoot, calls) {
-      if first.call_time is some(from) and next.call_time is some(to) {
-        rest.instant(day, to.minutes) - rest.instant(first_day, from.minutes) >= next.rest_minutes
-      }
-    }
-  }
-}
-
-spec fn planned(shown: CallView, day: Day) -> Int {
-  day.general_call.minutes + shown.planned_offset_minutes
 }
 
 data CallList is Json { day: Day, items: List<CallView> }
