@@ -1,6 +1,7 @@
 // The set teacher's calls for minors. Each minor has at most one on a day.
 import error
 import json { Json }
+import sql
 import time { Date }
 import server/db { Tx }
 import server/http
@@ -17,8 +18,17 @@ import ./rest
 
 pub fn add_routes(edit router: http.Router<Text>) {
   router.query("GET /days/:date/minors", list_calls)
-  router.change_then("PUT /days/:date/minors/:id", put_call, show_saved)
+  router.change_then("PUT /days/:date/minors/:id", set_call, finish_reply)
   router.change("DELETE /days/:date/minors/:id", remove_call)
+}
+
+// Each of a day's calls, beside its minor.
+fn calls_on(teacher: Teacher, date: Date) -> sql.Rows<Call> {
+  """
+    select minor.*, role, location, planned_offset_minutes
+    from {access.minor_calls(teacher)} join {access.minors(teacher)} on minor.id = minor_id
+    where date = {date}
+    """
 }
 
 data CallList is Json { day: Day, items: List<CallView> }
@@ -34,16 +44,58 @@ fn list_calls(teacher: Teacher, edit tx: Tx, date: Date) -> CallList {
   }
 
   day = days.find(edit tx, date)
-  calls = tx.all<Call>("""
-    select * from {access.minor_calls(teacher)} join {access.minors(teacher)} on minor.id = minor_id
-    where date = {date} order by name, id
-    """)
+  calls = tx.all<Call>("select * from {calls_on(teacher, date)} order by name, id")
   CallList { day, items: sheet(day, days.before(edit tx, date), calls) }
 }
 
+fn remove_call(teacher: Teacher, edit tx: Tx, date: Date, id: Id<Minors>) {
+  tx.must_change(
+    "delete from {access.minor_calls(teacher)} where date = {date} and minor_id = {id}"
+  )
+}
+
+// ## Setting a call
+// This route has two halves. `set_call` saves the call, and once that's committed, `finish_reply`
+// makes the reply. A repeat under a key only runs the second half.
+
 data Details is Json { role: Label, location: Label, offset_minutes: Offset }
 
-fn set_call(teacher: Teacher, edit tx: Tx, date: Date, id: Id<Minors>, new: Details) -> CallView {
+// What the first half hands to the second. With no key, that's the call as it was saved, whatever
+// is changed just after. With a key, it's stored for repeats, so it only says where to look. The
+// time that was saved may no longer be allowed by then.
+type PendingReply = ready(CallView) | look_up(Date, Id<Minors>)
+
+// Live keys have `look_up` stored under this name.
+PendingReply is Json { look_up as "call_at" }
+
+fn set_call(
+  teacher: Teacher,
+  edit tx: Tx,
+  request: http.Request,
+  date: Date,
+  id: Id<Minors>,
+  new: Details,
+) -> http.Noted<db.NoNote, PendingReply> {
+  has_key = request.header("idempotency-key") is not none
+  saved = save_if_allowed(teacher, edit tx, date, id, new)
+  http.Noted { note: (), reply: if has_key { :look_up(date, id) } else { :ready(saved) } }
+}
+
+// If this returns none, the caller gets 409 already_done.
+fn finish_reply(teacher: Teacher, edit tx: Tx, pending: PendingReply) -> CallView? {
+  match pending {
+    :ready(saved) => saved
+    :look_up(date, id) => look_up_call(teacher, edit tx, date, id)
+  }
+}
+
+fn save_if_allowed(
+  teacher: Teacher,
+  edit tx: Tx,
+  date: Date,
+  id: Id<Minors>,
+  new: Details,
+) -> CallView {
   // A call is only saved if its time is allowed.
   claim before Tx.execute(_, _) { is_found_allowed(date, id, new.offset_minutes) }
 
@@ -114,33 +166,8 @@ fn still_resting(day: Day, earliest: Int) -> error.Error {
   )
 }
 
-// What's kept under a key is only where the call is, since its first time may not stay allowed. A
-// request that has no key is answered from its own transaction, whatever is changed just after it.
-type Saved = reply(CallView) | call_at(Date, Id<Minors>)
-Saved is Json
-
-fn put_call(
-  teacher: Teacher,
-  edit tx: Tx,
-  request: http.Request,
-  date: Date,
-  id: Id<Minors>,
-  new: Details,
-) -> http.Noted<db.NoNote, Saved> {
-  has_key = request.header("idempotency-key") is not none
-  view = set_call(teacher, edit tx, date, id, new)
-  http.Noted { note: (), reply: if has_key { :call_at(date, id) } else { :reply(view) } }
-}
-
-fn show_saved(teacher: Teacher, edit tx: Tx, saved: Saved) -> CallView? {
-  match saved {
-    :reply(view) => view
-    :call_at(date, id) => current_call(teacher, edit tx, date, id)
-  }
-}
-
 // Returns the call as the teacher's list would show it, or none if it isn't on that date.
-fn current_call(teacher: Teacher, edit tx: Tx, date: Date, id: Id<Minors>) -> CallView? {
+fn look_up_call(teacher: Teacher, edit tx: Tx, date: Date, id: Id<Minors>) -> CallView? {
   claim if succeeds and result is some(shown) {
     any days.find(_, day_date) returned day {
       any days.before(_, shoot_date) returned shoot {
@@ -151,16 +178,7 @@ fn current_call(teacher: Teacher, edit tx: Tx, date: Date, id: Id<Minors>) -> Ca
     }
   }
 
-  call = try tx.one<Call>("""
-    select * from {access.minor_calls(teacher)} join {access.minors(teacher)} on minor.id = minor_id
-    where date = {date} and minor_id = {id}
-    """)
+  call = try tx.one<Call>("select * from {calls_on(teacher, date)} where id = {id}")
   day = days.find(edit tx, date)
   sheet(day, days.before(edit tx, date), [call])[0]
-}
-
-fn remove_call(teacher: Teacher, edit tx: Tx, date: Date, id: Id<Minors>) {
-  tx.must_change(
-    "delete from {access.minor_calls(teacher)} where date = {date} and minor_id = {id}"
-  )
 }

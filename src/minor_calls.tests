@@ -1,4 +1,5 @@
 import server/scenarios { Reply, TestClient, move_clock }
+import ./crew { no_such_id }
 import ./crew_calls { post_call }
 import ./days { post_move, put_day, set_clock }
 import ./main { at_once, run_sql, statuses, with_server }
@@ -290,6 +291,12 @@ test "a call's key is for one request, and a refusal doesn't use it up" {
     move_clock(25h)
     expect put_minor_call(retrying, zoe, second, 0).text_at("call_time") == "07:00"
   })
+}
+
+test "what an earlier build stored under a key still says which call to look up" {
+  stored = `{"call_at":["2027-03-02","` + no_such_id + `"]}`
+  expect json.decode<PendingReply>(stored) is :look_up(date, id)
+    and "{date} {id}" == "{second} {no_such_id}"
 }
 
 test "a retry of a call finds it saved, even if a reply is lost" {
