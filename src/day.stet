@@ -1,9 +1,11 @@
-// A shooting day.
+// A shooting day, and its clock.
 import error
 import json { Json }
 import sql { Row }
 import time { Date }
 import ./call_time { CallTime, Offset }
+
+pub const minutes_per_day = 24 * 60
 
 // From UTC-12 to UTC+14, which covers the world's clocks.
 pub type UtcOffset = Int where -12 * 60 <= it <= 14 * 60
@@ -17,6 +19,10 @@ pub data Day is Json, Row {
   utc_offset_minutes: UtcOffset,
 }
 
+// Returns the midnight that begins the day, in minutes since 1970 in UTC. Adding one of the day's
+// times to it gives a number that can be compared with another day's.
+pub fn Day.midnight(self) -> Int { @date.day_number() * minutes_per_day - @utc_offset_minutes }
+
 // Returns the call that's `offset` minutes from the general call. Fails with 400 if HH:MM can't say
 // it.
 pub fn Day.call_at(self, offset: Offset) -> CallTime {
@@ -28,4 +34,18 @@ pub fn Day.call_at(self, offset: Offset) -> CallTime {
     @general_call.plus(offset),
     "would put the call before 00:00 or after 99:59",
   )
+}
+
+// ## For claims
+// These don't call `midnight`, since a slip there would then be in the claims too.
+
+// A time on a day's call sheet, in minutes since 1970 in UTC.
+pub spec fn instant(day: Day, minutes: Int) -> Int {
+  day.date.day_number() * 1440 + minutes - day.utc_offset_minutes
+}
+
+pub spec fn wrapped_at(day: Day) -> Int { instant(day, day.wrap.minutes) }
+
+pub spec fn is_before(one: Day, other: Day) -> Bool {
+  one.date.day_number() < other.date.day_number()
 }

@@ -76,14 +76,16 @@ fn remove_day(office: Office, edit tx: Tx, date: Date) {
     Tx.must_change called or any Clock.now returned now { rest.may_owe_rest(day, now) }
   }
 
-  if rest.must_keep(find(edit tx, date), Clock.now()) {
-    fail error.conflict(
-      "a day can't be removed from its general call until seven days after its wrap",
-      code: "day_begun",
-    )
-  }
+  if rest.is_locked(find(edit tx, date), Clock.now()) { fail day_begun("removed") }
 
   tx.must_change("delete from {access.editable_days(office)} where date = {date}")
+}
+
+fn day_begun(change: Literal) -> error.Error {
+  error.conflict(
+    "a day can't be {change} from its general call until seven days after its wrap",
+    code: "day_begun",
+  )
 }
 
 data MoveRequest is Json { to: Date }
@@ -130,15 +132,10 @@ fn move_day(office: Office, edit tx: Tx, date: http.Later<Date>, request: MoveRe
 
   // Its wrap would stop counting where it was, just as if it were removed.
   now = Clock.now()
-  if rest.must_keep(day, now) {
-    fail error.conflict(
-      "a day can't be moved from its general call until seven days after its wrap",
-      code: "day_begun",
-    )
-  }
+  if rest.is_locked(day, now) { fail day_begun("moved") }
 
-  // It couldn't be moved back from there.
-  if rest.must_keep(Day { ..day, date: request.to }, now) {
+  // If it would be locked on the new date, it couldn't be moved back.
+  if rest.is_locked(Day { ..day, date: request.to }, now) {
     fail error.conflict(
       "on that date, the day would be between its general call and seven days after its wrap",
       code: "date_passed",

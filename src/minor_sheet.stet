@@ -4,7 +4,7 @@ import sql { Row }
 import server/row_ids { Id }
 import ./access { Minors }
 import ./call_time { CallTime, Offset }
-import ./day { Day }
+import ./day { Day, instant, is_before, wrapped_at }
 import ./minors { Minor }
 import ./rest
 
@@ -87,11 +87,11 @@ pub proof fn calls_are_a_rest_apart(
   shoot: [Day],
   calls: [Call],
 ) {
-  require rest.is_before(first_day, day), shoot.has(first_day)
+  require is_before(first_day, day), shoot.has(first_day)
   claim every first in sheet(first_day, first_shoot, first_calls) {
     every next in sheet(day, shoot, calls) {
       if first.call_time is some(from) and next.call_time is some(to) {
-        rest.instant(day, to.minutes) - rest.instant(first_day, from.minutes) >= next.rest_minutes
+        instant(day, to.minutes) - instant(first_day, from.minutes) >= next.rest_minutes
       }
     }
   }
@@ -127,8 +127,8 @@ spec fn is_view_of(shown: CallView, call: Call, day: Day, shoot: [Day]) -> Bool 
 spec fn leaves_whole_rest(shown: CallView, day: Day, shoot: [Day]) -> Bool {
   if shown.call_time is some(time) {
     every other in shoot {
-      if rest.is_before(other, day) {
-        rest.instant(day, time.minutes) >= rest.wrapped_at(other) + shown.rest_minutes
+      if is_before(other, day) {
+        instant(day, time.minutes) >= wrapped_at(other) + shown.rest_minutes
       }
     }
   }

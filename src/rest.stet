@@ -2,9 +2,7 @@
 // that it's shown, so no change to a wrap, a general call or a rest can leave it too early or
 // too late.
 import ./call_time { CallTime, Offset }
-import ./day { Day }
-
-const minutes_per_day = 24 * 60
+import ./day { Day, instant, is_before, minutes_per_day, wrapped_at }
 
 const longest_rest = 7 * minutes_per_day
 
@@ -23,12 +21,11 @@ pub fn last_wrap(day: Day, shoot: [Day]) -> Int? {
       })
   }
 
+  midnight = day.midnight()
   var latest: Int? = none
   for other in shoot {
-    days_ago = day.date.day_number() - other.date.day_number()
-    if days_ago <= 0 { continue }
-    clock_change = day.utc_offset_minutes - other.utc_offset_minutes
-    wrap = other.wrap.minutes - days_ago * minutes_per_day + clock_change
+    if other.date >= day.date { continue }
+    wrap = other.midnight() + other.wrap.minutes - midnight
     latest = max(wrap, latest else wrap)
   }
 
@@ -66,13 +63,13 @@ pub proof fn rest_is_never_cut_short(day: Day, shoot: [Day], rest: RestMinutes, 
   }
 }
 
-// Returns true from the day's general call until the longest rest after its wrap has ended. Going
-// by the minors' own rests would tell the office about them.
-pub fn must_keep(day: Day, now: Moment) -> Bool {
+// Returns true while the day is locked to its date, so that it can't be removed or moved. That's
+// from its general call until the longest rest after its wrap has ended. Going by the minors' own
+// rests would tell the office about them.
+pub fn is_locked(day: Day, now: Moment) -> Bool {
   claim result == may_owe_rest(day, now)
 
-  midnight = day.date.day_number() * minutes_per_day - day.utc_offset_minutes
-  minutes = now.micros().floor_div(60_000_000) - midnight
+  minutes = now.micros().floor_div(60_000_000) - day.midnight()
   day.general_call.minutes <= minutes < day.wrap.minutes + longest_rest
 }
 
@@ -88,15 +85,4 @@ pub spec fn is_allowed(day: Day, shoot: [Day], rest: Int, minutes: Int) -> Bool 
 pub spec fn may_owe_rest(day: Day, now: Moment) -> Bool {
   instant(day, day.general_call.minutes) * 60_000_000 <= now.micros()
     and any rest: RestMinutes { now.micros() < (wrapped_at(day) + rest) * 60_000_000 }
-}
-
-// A time on a day's call sheet, in minutes since 1970 in UTC.
-pub spec fn instant(day: Day, minutes: Int) -> Int {
-  day.date.day_number() * 1440 + minutes - day.utc_offset_minutes
-}
-
-pub spec fn wrapped_at(day: Day) -> Int { instant(day, day.wrap.minutes) }
-
-pub spec fn is_before(one: Day, other: Day) -> Bool {
-  one.date.day_number() < other.date.day_number()
 }

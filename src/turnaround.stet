@@ -4,8 +4,7 @@ import server/row_ids { Id }
 import ./access { CrewMembers }
 import ./call_time { Offset }
 import ./crew { TurnaroundMinutes }
-import ./day { Day }
-import ./rest { instant, is_before, wrapped_at }
+import ./day { Day, instant, is_before, wrapped_at }
 
 // A call from more days ago than this can't make one short, so it needn't be loaded. See
 // `older_calls_never_count`.
@@ -36,9 +35,9 @@ pub fn ends_for(day: Day, calls: [Worked]) -> Ends {
 
   var ends = Ends()
   for call in calls {
-    if call.day.date.day_number() >= day.date.day_number() { continue }
+    if call.day.date >= day.date { continue }
     finish = max(call.day.wrap.minutes, call.day.general_call.minutes + call.offset_minutes)
-    end = midnight(call.day) + finish + call.turnaround_minutes
+    end = call.day.midnight() + finish + call.turnaround_minutes
     ends[call.crew_id] = max(end, ends.get(call.crew_id) else end)
   }
 
@@ -48,10 +47,8 @@ pub fn ends_for(day: Day, calls: [Worked]) -> Ends {
 // Returns the minutes from a member's call to the end of their turnaround, or 0 if that has ended.
 pub fn short_by(ends: Ends, member: Id<CrewMembers>, day: Day, offset: Offset) -> Int {
   end = ends.get(member) else return 0
-  max(end - (midnight(day) + day.general_call.minutes + offset), 0)
+  max(end - (day.midnight() + day.general_call.minutes + offset), 0)
 }
-
-fn midnight(day: Day) -> Int { day.date.day_number() * 24 * 60 - day.utc_offset_minutes }
 
 // Says that a member's call on `day` would have to be `short` minutes later, and no more, to leave
 // their whole turnaround after each of their earlier `calls`.
