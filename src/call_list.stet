@@ -7,7 +7,6 @@ import time { Date }
 import server/db { Tx }
 import server/db_query
 import server/http
-import server/owned
 import server/row
 import server/row_ids { Id }
 import server/verbs { Verbs }
@@ -18,6 +17,7 @@ import ./day { Day }
 import ./days
 import ./earlier_calls
 import ./label { Label }
+import ./paging { Paging }
 import ./searches
 import ./turnaround { Worked }
 
@@ -47,13 +47,7 @@ data Options is http.Query {
 data CallList { day: Day, total: Int, items: List<CallView>, next: Text? }
 CallList is Json { writes_null = true }
 
-fn list_calls(
-  head: Head,
-  edit tx: Tx,
-  date: Date,
-  options: Options,
-  paging: owned.Wanted<200>,
-) -> CallList {
+fn list_calls(head: Head, edit tx: Tx, date: Date, options: Options, paging: Paging) -> CallList {
   claim if succeeds {
     any days.find(_, asked) returned day { asked == date and day == result.day }
   }

@@ -4,12 +4,12 @@ import json { Json }
 import sql { Row }
 import server/db { Page, Tx }
 import server/http { Created }
-import server/owned
 import server/row
 import server/row_ids { Id }
 import server/verbs { Verbs }
 import ./access { CrewMembers, Head }
 import ./label { Label }
+import ./paging { Paging }
 
 // For one department.
 const max_members = 2_000
@@ -52,7 +52,7 @@ pub fn turnarounds(
   Map.of(found, member => (member.id, member.turnaround_minutes))
 }
 
-fn list_members(head: Head, edit tx: Tx, paging: owned.Wanted<200>) -> Page<Member> {
+fn list_members(head: Head, edit tx: Tx, paging: Paging) -> Page<Member> {
   tx.page<Member>(access.crew_members(head), "name, id", paging.page())
 }
 

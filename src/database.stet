@@ -62,6 +62,7 @@ pub Migrations is db.Schema {
         create index crew_call_by_time on crew_call (date, department_id, offset_minutes, name, id)
         """,
     ),
+    // This rule is no longer in force. A later step replaces it with crew_call_time_fits.
     db_rules.always(
       "crew_call_can_be_written",
       "crew_call",
@@ -149,8 +150,9 @@ pub Migrations is db.Schema {
       "check_minor_call_day",
       "alter table minor_call validate constraint minor_call_date_fkey",
     ),
-    // That a call has a day is left to its key. A move or a removal of the day can still see a call
-    // that a head has just removed, which then has none.
+    // This replaces crew_call_can_be_written, which also refused a call that has no day. That's
+    // left to the call's key, since a move or a removal of the day can still see a call that a head
+    // has just removed, which then has none.
     db_rules.always(
       "crew_call_time_fits",
       "crew_call",

@@ -4,12 +4,12 @@ import json { Json }
 import time { Date }
 import server/db { Page, Tx }
 import server/http { SignedIn }
-import server/owned
 import server/row
 import server/verbs { Verbs }
 import ./access { Office }
 import ./call_time { CallTime }
 import ./day { Day, UtcOffset }
+import ./paging { Paging }
 import ./rest
 
 const max_days = 10_000
@@ -32,7 +32,7 @@ pub fn before(edit tx: Tx, date: Date) -> List<Day> {
   tx.all<Day>("select * from {access.days()} where date < {date}")
 }
 
-fn list_days(_: SignedIn<Text>, paging: owned.Wanted<200>) -> Page<Day> {
+fn list_days(_: SignedIn<Text>, paging: Paging) -> Page<Day> {
   db.page<Day>(access.days(), "date", paging.page())
 }
 

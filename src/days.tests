@@ -103,7 +103,7 @@ test "a day that has begun may be corrected, and its stored times decide if it c
   })
 }
 
-test "a day that's moved into the past just as it's removed is kept with those times" {
+test "a day that's given a past general call just as it's removed ends up with those times" {
   with_server(() => {
     office = signed_in("office")
     _ = put_day(office, "2027-03-01", "10:00")

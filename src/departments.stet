@@ -5,13 +5,13 @@ import sql { Row }
 import server/db { Page, Tx }
 import server/http { Created }
 import server/members { PasswordHash }
-import server/owned
 import server/row
 import server/row_ids { Id }
 import server/verbs { Verbs }
 import ./access { Departments, Heads, Office }
 import ./database { accounts }
 import ./label { Label }
+import ./paging { Paging }
 
 pub fn add_routes(edit router: http.Router<Text>) {
   router.query("GET /departments", list_departments)
@@ -24,8 +24,6 @@ pub fn add_routes(edit router: http.Router<Text>) {
     group.change_after("POST /heads", hash_password, add_head, key: :ignored)
   })
 }
-
-type Paging = owned.Wanted<200>
 
 data Department is Json, Row { id: Id<Departments>, name: Text }
 data NewDepartment is Json { name: Label }

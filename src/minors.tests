@@ -1,4 +1,3 @@
-import codec
 import server/scenarios { Reply, TestClient, anonymous }
 import ./departments { new_head }
 import ./main { with_server }
@@ -43,13 +42,12 @@ test "neither the office nor a head reaches the roll" {
   })
 }
 
-test "the teacher reads a long roll without putting a minor's name in a URL" {
+test "the teacher gets a long roll at once, with no cursor to put a minor's name in a URL" {
   with_server(() => {
     teacher = signed_in("teacher")
     for n in 0..201 { _ = post_minor(teacher, "Zoe Quill {n}") }
     roll = teacher.get("/minors")
-    next = json.parse(roll.body).at("next").opt_text() else ""
-    expect not (codec.from_base64(next) else panic("not base64")).contains("Zoe Quill")
+    expect json.parse(roll.body).root().get("next") is none
     expect roll.int_at("items.size") == 201
   })
 }
