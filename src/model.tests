@@ -1,6 +1,6 @@
 // Takes generated steps on the server and on a plain model of a shoot, and compares every list
-// after each. This checks the SQL, which the proofs can't see. The model is written from SPEC.md
-// and NOTES.md, and mustn't call the server's code.
+// after each. This checks the SQL, which the proofs can't see. The model is written from SPEC.md,
+// README.md and NOTES.md, and mustn't call the server's code.
 import json
 import server/scenarios { TestClient, move_clock }
 import ./copies { copy_day }
